@@ -1,0 +1,176 @@
+// The cascade: which declaration sets each property of a feature at a zoom.
+import ./features { Feature }
+import ./properties { Property }
+import ./selectors { Rank, best_rank }
+import ./stylesheet { Declaration, Rule, Stylesheet }
+import ./zooms { Zoom }
+
+// A rule matches if one of its selectors does and its parent does. Its rank is then that of its
+// best matching selector plus its parent's. This gives it as (layers, attributes, zooms).
+pub spec fn rule_rank(rules: [Rule], index: Int, feature: Feature, zoom: Zoom) -> (Int, Int, Int)? {
+  decreases index
+
+  rule = try rules.get(index)
+  own = try best_rank(rule.selectors, feature, zoom)
+  parent = rule.parent else return counts(own)
+  if parent >= index { return none }  // No Stylesheet has such a rule.
+  inherited = try rule_rank(rules, parent, feature, zoom)
+  (inherited.0 + own.layers, inherited.1 + own.attributes, inherited.2 + own.zooms)
+}
+
+pub spec fn counts(rank: Rank) -> (Int, Int, Int) { (rank.layers, rank.attributes, rank.zooms) }
+
+pub spec fn matches(
+  sheet: Stylesheet,
+  declaration: Declaration,
+  feature: Feature,
+  zoom: Zoom,
+) -> Bool {
+  rule_rank(sheet.rules, declaration.rule, feature, zoom) is not none
+}
+
+// Both set the same property and match, and `a` has a higher rank, or the same one and is later.
+pub spec fn beats(
+  rules: [Rule],
+  a: Declaration,
+  b: Declaration,
+  feature: Feature,
+  zoom: Zoom,
+) -> Bool {
+  rank_a = rule_rank(rules, a.rule, feature, zoom) else return false
+  rank_b = rule_rank(rules, b.rule, feature, zoom) else return false
+  a.property == b.property and (rank_a > rank_b or (rank_a == rank_b and a.offset > b.offset))
+}
+
+pub spec fn wins(
+  sheet: Stylesheet,
+  declaration: Declaration,
+  feature: Feature,
+  zoom: Zoom,
+) -> Bool {
+  matches(sheet, declaration, feature, zoom) and every other in sheet.declarations {
+    not beats(sheet.rules, other, declaration, feature, zoom)
+  }
+}
+
+spec fn are_ranks(ranks: [Rank?], rules: [Rule], feature: Feature, zoom: Zoom) -> Bool {
+  every index, found in ranks {
+    match found {
+      some(rank) => rule_rank(rules, index, feature, zoom) == counts(rank)
+      none => rule_rank(rules, index, feature, zoom) is none
+    }
+  }
+}
+
+// Returns each rule's rank, or none for a rule that doesn't match.
+fn rank_rules(sheet: Stylesheet, feature: Feature, zoom: Zoom) -> List<Rank?> {
+  claim result.size == sheet.rules.size and are_ranks(result, sheet.rules, feature, zoom)
+
+  var ranks = List<Rank?>()
+  for index, rule in sheet.rules {
+    invariant ranks.size == index and are_ranks(ranks, sheet.rules, feature, zoom)
+
+    ranks.push(rank_rule(rule, ranks, feature, zoom))
+  }
+
+  ranks
+}
+
+fn rank_rule(rule: Rule, earlier: [Rank?], feature: Feature, zoom: Zoom) -> Rank? {
+  parent = rule.parent else return best_rank(rule.selectors, feature, zoom)
+  inherited = try earlier[parent]
+  inherited.plus(try best_rank(rule.selectors, feature, zoom))
+}
+
+// `declaration` is an index into the stylesheet's declarations.
+pub data Winner { declaration: Size, rank: Rank }
+
+// Each leader is one of the first `count` declarations, and none of those beats it.
+spec fn are_leaders(leaders: [Winner?], sheet: Stylesheet, ranks: [Rank?], count: Int) -> Bool {
+  leaders.size == Property.all.size
+    and ranks.size == sheet.rules.size
+    and count <= sheet.declarations.size
+    and every slot, found in leaders {
+      if found is some(leader) {
+        leader.declaration < count
+          and Int(sheet.declarations[leader.declaration].property) == slot
+          and ranks[sheet.declarations[leader.declaration].rule] == leader.rank
+      }
+    }
+    and every index in 0..count {
+      if ranks[sheet.declarations[index].rule] is some(rank) {
+        leaders[Int(sheet.declarations[index].property)] is some(leader)
+          and (leader.rank > rank or (leader.rank == rank and leader.declaration >= index))
+      }
+    }
+}
+
+fn find_winners(sheet: Stylesheet, ranks: [Rank?]) -> List<Winner?> {
+  require ranks.size == sheet.rules.size
+  claim are_leaders(result, sheet, ranks, sheet.declarations.size)
+
+  var leaders = List.filled<Winner?>(Property.all.size, none)
+  for index, declaration in sheet.declarations {
+    invariant are_leaders(leaders, sheet, ranks, index)
+
+    rank = ranks[declaration.rule] else continue
+    slot = Int(declaration.property)
+    if leaders[slot] is some(leader) and leader.rank > rank { continue }
+    leaders[slot] = Winner { declaration: index, rank }
+  }
+
+  leaders
+}
+
+// `ranks` has an item for each rule, and `winners` has one for each of `Property.all`.
+pub data Outcome { ranks: List<Rank?>, winners: List<Winner?> }
+
+pub fn run(sheet: Stylesheet, feature: Feature, zoom: Zoom) -> Outcome {
+  claim result.ranks.size == sheet.rules.size and result.winners.size == Property.all.size
+  claim every slot, found in result.winners {
+    if found is some(winner) {
+      winner.declaration < sheet.declarations.size
+        and Int(sheet.declarations[winner.declaration].property) == slot
+        and wins(sheet, sheet.declarations[winner.declaration], feature, zoom)
+    }
+  }
+
+  claim every declaration in sheet.declarations {
+    matches(sheet, declaration, feature, zoom) == (result.ranks[declaration.rule] is not none)
+  }
+
+  claim every index, declaration in sheet.declarations {
+    if matches(sheet, declaration, feature, zoom) {
+      result.winners[Int(declaration.property)] is some(winner)
+        and wins(sheet, declaration, feature, zoom) == (winner.declaration == index)
+    }
+  }
+
+  ranks = rank_rules(sheet, feature, zoom)
+  winners = find_winners(sheet, ranks)
+  Outcome { ranks, winners }
+}
+
+// Returns the value of each property in `Property.all`, or none if no declaration of it matches.
+pub fn resolve(sheet: Stylesheet, feature: Feature, zoom: Zoom) -> List<Text?> {
+  claim result.size == Property.all.size
+
+  // A property is set if any declaration of it matches, and then it has the winner's value.
+  claim every declaration in sheet.declarations {
+    if matches(sheet, declaration, feature, zoom) { result[Int(declaration.property)] is not none }
+  }
+
+  claim every slot, value in result {
+    value is none or any declaration in sheet.declarations {
+      Int(declaration.property) == slot
+        and wins(sheet, declaration, feature, zoom)
+        and value == declaration.values[zoom]
+    }
+  }
+
+  run(sheet, feature, zoom).winners.map(found => {
+    winner = try found
+    sheet.declarations[winner.declaration].values[zoom]
+      else panic("a declaration has a value at each zoom that its rule can match")
+  })
+}
