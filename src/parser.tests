@@ -1,0 +1,61 @@
+// Returns the mistake, after the text that's left from its place.
+fn mistake(text: Str) -> Text {
+  _ = parse(text) catch e { return "{text[e.offset..]} <- {e.kind.title}: {e.message}" }
+  "no mistake"
+}
+
+fn value_of(declaration: Str) -> Text? { parse("* \{ {declaration} }").declarations[0].values[0] }
+
+test "rules nest, and a declaration may follow a nested rule" {
+  sheet = parse(`#a { [b] { width: 1 } color: red; * {} } #c, #d { /* none */ } // end`)
+  expect sheet.rules.map(rule => rule.parent) == [none, 0, 0, none]
+  expect sheet.rules.map(rule => rule.selectors.size) == [1, 1, 1, 2]
+  expect sheet.declarations.map(each => (each.offset, each.rule, each.property))
+    == [(11, 1, :width), (22, 0, :color)]
+  expect parse("").rules.is_empty()
+}
+
+test "rules can nest to any depth" {
+  expect parse("*\{".repeat(50_000) + "}".repeat(50_000)).rules.size == 50_000
+}
+
+test "each kind of literal" {
+  expect value_of("width: 1.50") == "1.5"
+  expect value_of("color: #F80") == "#ff8800"
+  expect value_of("color: #ff880080") == "#ff880080"
+  expect value_of("fill: steelblue") == "#4682b4"
+  expect value_of(`cap: "round"`) == `"round"`
+  expect value_of(`icon: "a;}"`) == `"a;}"`
+  expect value_of("visible: false") == "false"
+}
+
+test "syntax errors" {
+  expect mistake(`#a { #b {}`) == "\{ #b \{} <- syntax error: this `\{` is never closed"
+  expect mistake(`#a width`) == "width <- syntax error: expected `\{`, but found `width`"
+  expect mistake(`* { width 1 }`) == "1 } <- syntax error: expected `:`, but found `1`"
+  expect mistake(`* { width: 1 dash }`) == "dash } <- syntax error: expected `;`, but found `dash`"
+  expect mistake(`* { width: ; }`) == "; } <- syntax error: expected a value, but found `;`"
+  expect mistake(`* { ; }`)
+    == "; } <- syntax error: expected a property, a selector or `}`, but found `;`"
+  expect mistake(`* {} }`).starts_with("} <- syntax error: expected a selector")
+  expect mistake(`* { colour: red }`)
+    .starts_with("colour: red } <- syntax error: `colour` isn't a property. The properties are ")
+  expect mistake(`* { color: #12345 }`)
+    == "#12345 } <- syntax error: a color has 3, 4, 6 or 8 hex digits after its #"
+  expect mistake(`* { cap: round }`)
+    == "round } <- syntax error: `round` isn't a color's name. Text needs double quotes"
+}
+
+test "type and value errors" {
+  expect mistake(`* { width: red }`)
+    == "red } <- type error: width needs a number, but this is a color"
+  expect mistake(`* { color: "red" }`)
+    == `"red" } <- type error: color needs a color, but this is text`
+  expect mistake(`* { opacity: 1.5 }`)
+    == "1.5 } <- value error: opacity must be from 0 to 1, but this is 1.5"
+  expect mistake(`* { z-index: 0.5 }`)
+    == "0.5 } <- value error: z-index must be a whole number, but this is 0.5"
+  expect mistake(`* { cap: "flat" }`)
+    == `"flat" } <- value error: cap must be "butt", "round" or "square", but this is "flat"`
+  expect mistake("* \{ width: {"9".repeat(400)} }").ends_with("error: this number is too large")
+}
