@@ -24,6 +24,17 @@ pub fn value_error(offset: Size, take message: Text) -> Mistake {
   Mistake { kind: :bad_value, offset, message }
 }
 
+// Returns the offset of the first byte that isn't valid UTF-8, if there is one.
+pub fn find_bad_byte(bytes: [u8]) -> Size? {
+  var offset: Size = 0
+  while offset < bytes.size {
+    (_, size) = bytes.decode_char(offset) else return offset
+    offset += size
+  }
+
+  none
+}
+
 // A generated stylesheet may be one huge line, so only this much is shown on each side of a
 // mistake.
 const context_bytes = 100
