@@ -1,11 +1,83 @@
 // Reads the value of a declaration.
 import colors
 import scan { Scanner }
+import ./expressions { Expression, Form, Operation, Operator }
+import ./selector_parser { parse_comparison }
 import ./source { syntax_error, value_error }
-import ./tokens { expected, next_offset, word_bytes }
+import ./tokens { expected, next_offset, punctuation, word_bytes }
 import ./values { Value }
 
-pub fn parse_literal(edit input: Scanner) -> Value {
+const max_nesting = 200
+
+pub fn parse_expression(edit input: Scanner) -> Expression {
+  parse_relation(edit input) catch TooDeep(_) {
+    message = "an expression can't be nested more than {max_nesting} deep"
+    fail syntax_error(next_offset(edit input), message)
+  }
+}
+
+fn parse_relation(edit input: Scanner) -> Expression {
+  left = parse_sum(edit input)
+  comparison = parse_comparison(edit input) else return left
+  Expression { offset: left.offset, form: :compare(left, comparison, parse_sum(edit input)) }
+}
+
+fn parse_sum(edit input: Scanner) -> Expression {
+  first = parse_product(edit input)
+  var operations = List<Operation>()
+  while eat_operator(edit input, [:add, :subtract]) is some((offset, operator)) {
+    operations.push(Operation { offset, operator, operand: parse_product(edit input) })
+  }
+
+  chain(first, operations)
+}
+
+fn parse_product(edit input: Scanner) -> Expression {
+  first = parse_operand(edit input)
+  var operations = List<Operation>()
+  while eat_operator(edit input, [:multiply, :divide]) is some((offset, operator)) {
+    operations.push(Operation { offset, operator, operand: parse_operand(edit input) })
+  }
+
+  chain(first, operations)
+}
+
+fn eat_operator(edit input: Scanner, operators: [Operator]) -> (Size, Operator)? {
+  offset = next_offset(edit input)
+  if input.rest.starts_with("/*") { return none }  // This is a comment that's never closed.
+
+  for operator in operators {
+    if input.eat(operator.symbol) { return (offset, operator) }
+  }
+
+  none
+}
+
+fn chain(take first: Expression, take operations: List<Operation>) -> Expression {
+  if operations.is_empty() { return first }
+  Expression { offset: first.offset, form: :arithmetic(first, operations) }
+}
+
+fn parse_operand(edit input: Scanner) -> Expression {
+  max_depth max_nesting
+
+  offset = next_offset(edit input)
+  Expression { offset, form: parse_form(edit input) }
+}
+
+fn parse_form(edit input: Scanner) -> Form {
+  if input.eat_token("-") { return :negate(parse_operand(edit input)) }
+  if input.eat_keyword("zoom", word_bytes) { return :zoom }
+  if input.eat_token("(") {
+    inner = parse_relation(edit input)
+    punctuation(edit input, ")")
+    return take inner.form
+  }
+
+  :literal(parse_literal(edit input))
+}
+
+fn parse_literal(edit input: Scanner) -> Value {
   offset = next_offset(edit input)
   if tokens.string(edit input) is some(text) { return :text(text) }
   if tokens.is_at_digit(edit input) { return :number(parse_number(edit input)) }

@@ -1,15 +1,17 @@
 // Reads a whole stylesheet, and checks every declaration in it. It fails at the first mistake.
 import scan { Scanner }
-import ./expression_parser { parse_literal }
+import ./expression_parser { parse_expression }
+import ./expressions { Expression }
 import ./properties { Property }
 import ./selector_parser { parse_selectors }
-import ./source { syntax_error, type_error, value_error }
+import ./source { syntax_error, value_error }
 import ./stylesheet { Declaration, Rule, Stylesheet, ValueByZoom }
 import ./tokens { expected, name_bytes, next_offset, punctuation }
-import ./zooms { max_zoom }
+import ./zooms { Zoom, max_zoom }
 
-// A rule whose `}` hasn't been read yet.
-data OpenRule { index: Size, brace_offset: Size }
+// A rule whose `}` hasn't been read yet. `zooms` are those that its selectors and its parents'
+// allow.
+data OpenRule { index: Size, brace_offset: Size, zooms: List<Zoom> }
 
 pub fn parse(text: Str) -> Stylesheet {
   var input = tokens.start(text), sheet = Stylesheet.new(), open = List<OpenRule>()
@@ -30,11 +32,18 @@ pub fn parse(text: Str) -> Stylesheet {
   sheet
 }
 
-fn open_rule(edit input: Scanner, edit sheet: Stylesheet, parent: OpenRule?) -> OpenRule {
+fn open_rule(edit input: Scanner, edit sheet: Stylesheet, parent: read OpenRule?) -> OpenRule {
   selectors = parse_selectors(edit input)
   brace_offset = next_offset(edit input)
   punctuation(edit input, "\{")
-  OpenRule { index: sheet.add_rule(Rule { parent: parent?.index, selectors }), brace_offset }
+
+  var zooms = List<Zoom>()
+  for zoom in 0..=max_zoom {
+    is_inherited = parent?.zooms.has(zoom) else true
+    if is_inherited and selectors.any(selector => selector.allows(zoom)) { zooms.push(zoom) }
+  }
+
+  OpenRule { index: sheet.add_rule(Rule { parent: parent?.index, selectors }), brace_offset, zooms }
 }
 
 fn parse_declaration(edit input: Scanner, rule: OpenRule) -> Declaration {
@@ -50,25 +59,31 @@ fn parse_declaration(edit input: Scanner, rule: OpenRule) -> Declaration {
   }
 
   punctuation(edit input, ":")
-  values = parse_values(edit input, property)
-  Declaration { offset, rule: rule.index, property, values }
-}
-
-fn parse_values(edit input: Scanner, property: Property) -> ValueByZoom {
-  offset = next_offset(edit input)
-  value = parse_literal(edit input)
+  expression = parse_expression(edit input)
   if input.skip_to_token() != '}' { punctuation(edit input, ";") }
 
-  domain = property.domain
-  if value.type_of() != domain.value_type {
-    wanted = domain.value_type.noun
-    fail type_error(offset, "{property.word} needs {wanted}, but this is {value.type_of().noun}")
+  expression.check_type(property.domain.value_type, property.word)
+  Declaration {
+    offset,
+    rule: rule.index,
+    property,
+    values: tabulate(expression, property, rule.zooms),
+  }
+}
+
+// Every value is worked out now, so that a mistake shows up whichever zoom is asked for.
+fn tabulate(expression: Expression, property: Property, zooms: [Zoom]) -> ValueByZoom {
+  var values = List.filled<Text?>(max_zoom + 1, none)
+  for zoom in zooms {
+    value = expression.evaluate(zoom)
+    if not property.domain.accepts(value) {
+      rule = "{property.word} must be {property.domain.description}"
+      place = if expression.form is :literal(_) { "" } else { " at zoom {zoom}" }
+      fail value_error(expression.offset, "{rule}, but this is {value.show()}{place}")
+    }
+
+    values[zoom] = value.show()
   }
 
-  if not domain.accepts(value) {
-    message = "{property.word} must be {domain.description}, but this is {value.show()}"
-    fail value_error(offset, message)
-  }
-
-  List.filled<Text?>(max_zoom + 1, value.show())
+  values
 }

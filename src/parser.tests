@@ -59,3 +59,15 @@ test "type and value errors" {
     == `"flat" } <- value error: cap must be "butt", "round" or "square", but this is "flat"`
   expect mistake("* \{ width: {"9".repeat(400)} }").ends_with("error: this number is too large")
 }
+
+test "a value only has to be valid at the zooms that its selectors allow" {
+  expect mistake(`[zoom > 5] { #a { width: 1 / (zoom - 5) } }`) == "no mistake"
+  expect mistake(`[zoom > 5], [zoom = 3] { width: zoom - 5 }`)
+    == "zoom - 5 } <- value error: width must be 0 or more, but this is -2 at zoom 3"
+  expect mistake(`[zoom > 22] { width: red }`).contains("type error")
+}
+
+test "a rounding error doesn't put a value out of range" {
+  expect value_of("width: 0.3 - 0.1 * 3") == "0"
+  expect value_of("z-index: 0.1 * 3 * 10") == "3"
+}

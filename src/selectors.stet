@@ -79,6 +79,13 @@ pub fn Selector.matches(self, feature: Feature, zoom: Zoom) -> Bool {
   @conditions.all(condition => condition.holds(feature, zoom))
 }
 
+// Returns whether the zoom conditions hold, whatever the others say.
+pub fn Selector.allows(self, zoom: Zoom) -> Bool {
+  @conditions.all(condition => {
+    if condition is :zoom(comparison, level) { comparison.holds(zoom, level) } else { true }
+  })
+}
+
 pub fn Selector.rank(self) -> Rank {
   Rank {
     layers: @conditions.count(condition => condition is :layer(_)),

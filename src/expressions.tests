@@ -1,0 +1,58 @@
+import ./expression_parser { parse_expression }
+import ./tokens
+
+// Returns the value as it's printed, or else the mistake, after the text that's left from its
+// place.
+fn at(zoom: Zoom, text: Str) -> Text {
+  var input = tokens.start(text)
+  {
+    expression = parse_expression(edit input)
+    _ = expression.infer_type()
+    expression.evaluate(zoom).show()
+  } catch e {
+    "{text[e.offset..]} <- {e.kind.title}: {e.message}"
+  }
+}
+
+test "arithmetic has the usual precedence, and goes from left to right" {
+  expect at(4, "1 + 2 * zoom") == "9"
+  expect at(4, "(1 + 2) * zoom") == "12"
+  expect at(4, "10-zoom-1") == "5"
+  expect at(4, "1 / zoom / 2 * 3") == "0.375"
+  expect at(4, "-zoom * 2 - -1") == "-7"
+  expect at(4, "zoom /* a */ / // b\n 2") == "2"
+}
+
+test "comparisons" {
+  expect Comparison.all.map(each => at(4, "zoom + 1 {each.symbol} 5")).join(" ")
+    == "true false true true false false"
+  expect Comparison.all.map(each => at(4, "zoom {each.symbol} 4.5")).join(" ")
+    == "false true true false true false"
+}
+
+test "a type error points to the operand" {
+  expect at(0, "red + 1") == "red + 1 <- type error: `+` needs a number, but this is a color"
+  expect at(0, `1 + 2 * "a"`) == `"a" <- type error: ` + "`*` needs a number, but this is text"
+  expect at(0, "-(1 < 2)") == "(1 < 2) <- type error: `-` needs a number, but this is true or false"
+  expect at(0, "1 = red") == "red <- type error: `=` needs a number, but this is a color"
+}
+
+test "a value error points to the operator" {
+  expect at(5, "1 + 2 / (zoom - 5)")
+    == "/ (zoom - 5) <- value error: this divides by zero at zoom 5"
+  expect at(9, "{"9".repeat(308)} * zoom")
+    == "* zoom <- value error: this has no finite value at zoom 9"
+}
+
+test "syntax errors" {
+  expect at(0, "(1 + 2;") == "; <- syntax error: expected `)`, but found `;`"
+  expect at(0, "1 + * 2") == "* 2 <- syntax error: expected a value, but found `*`"
+  expect at(0, "(1 /* 2)") == "/* 2) <- syntax error: this comment is never closed"
+}
+
+test "an expression can be very long, but not very deep" {
+  expect at(0, "1" + " + 1".repeat(99_999)) == "100000"
+  expect at(0, "(".repeat(199) + "1" + ")".repeat(199)) == "1"
+  expect at(0, each("(", "-").repeat(200) + "1")
+    == "1 <- syntax error: an expression can't be nested more than 200 deep"
+}
