@@ -1,7 +1,7 @@
 // Reads the value of a declaration.
 import colors
 import scan { Scanner }
-import ./expressions { Expression, Form, Operation, Operator }
+import ./expressions { Expression, Form, Function, Operation, Operator }
 import ./selector_parser { parse_comparison }
 import ./source { syntax_error, value_error }
 import ./tokens { expected, next_offset, punctuation, word_bytes }
@@ -74,25 +74,43 @@ fn parse_form(edit input: Scanner) -> Form {
     return take inner.form
   }
 
+  if tokens.is_at_letter(edit input) { return parse_word(edit input) }
+
   :literal(parse_literal(edit input))
+}
+
+fn parse_word(edit input: Scanner) -> Form {
+  offset = next_offset(edit input)
+  word = input.eat_word(word_bytes)
+  if input.eat_token("(") { return parse_call(edit input, word, offset) }
+  if word is "true" | "false" { return :literal(:boolean(word == "true")) }
+
+  color = colors.parse(word)
+    else fail syntax_error(offset, "`{word}` isn't a color's name. Text needs double quotes")
+  :literal(:color(color))
+}
+
+// Reads what follows the `(` of a call.
+fn parse_call(edit input: Scanner, word: Str, offset: Size) -> Form {
+  function = Function.all.first_where(each => each.word == word) else {
+    known = Function.all.map(each => each.word).join(", ")
+    fail syntax_error(offset, "`{word}` isn't a function. The functions are {known}")
+  }
+
+  var arguments: List<Expression> = [parse_relation(edit input)]
+  while input.eat_token(",") { arguments.push(parse_relation(edit input)) }
+  punctuation(edit input, ")")
+  :call(function, arguments)
 }
 
 fn parse_literal(edit input: Scanner) -> Value {
   offset = next_offset(edit input)
   if tokens.string(edit input) is some(text) { return :text(text) }
   if tokens.is_at_digit(edit input) { return :number(parse_number(edit input)) }
-  if input.eat("#") {
-    color = colors.parse("#{input.eat_while(word_bytes)}")
-      else fail syntax_error(offset, "a color has 3, 4, 6 or 8 hex digits after its #")
-    return :color(color)
-  }
+  if not input.eat("#") { fail expected(edit input, "a value") }
 
-  if not tokens.is_at_letter(edit input) { fail expected(edit input, "a value") }
-  word = input.eat_word(word_bytes)
-  if word is "true" | "false" { return :boolean(word == "true") }
-
-  color = colors.parse(word)
-    else fail syntax_error(offset, "`{word}` isn't a color's name. Text needs double quotes")
+  color = colors.parse("#{input.eat_while(word_bytes)}")
+    else fail syntax_error(offset, "a color has 3, 4, 6 or 8 hex digits after its #")
   :color(color)
 }
 

@@ -13,6 +13,7 @@ pub type Form =
   | negate(Expression)
   | arithmetic(Expression, List<Operation>)
   | compare(Expression, Comparison, Expression)
+  | call(Function, List<Expression>)
 
 pub data Operation { offset: Size, operator: Operator, operand: Expression }
 
@@ -21,6 +22,15 @@ pub table Operator | symbol: Str {
   subtract         | "-"
   multiply         | "*"
   divide           | "/"
+}
+
+pub table Function | word: Str | argument_count: Int {
+  choose           | "if"      | 3
+  min              | "min"     | 2
+  max              | "max"     | 2
+  power            | "pow"     | 2
+  round            | "round"   | 1
+  mix              | "mix"     | 3
 }
 
 // Fails unless the expression and all its parts are well typed. `user` is what needs the value.
@@ -49,7 +59,44 @@ fn Expression.infer_type(self) -> Type {
       right.check_type(:number, "`{comparison.symbol}`")
       :boolean
     }
+    :call(function, arguments) => call_type(function, arguments, @offset)
   }
+}
+
+fn call_type(function: Function, arguments: [Expression], offset: Size) -> Type {
+  name = "`{function.word}`"
+  if arguments.size != function.argument_count {
+    wanted = function.argument_count.with_noun("argument", "arguments")
+    fail type_error(offset, "{name} takes {wanted}, but has {arguments.size}")
+  }
+
+  match function {
+    :choose => {
+      arguments[0].check_type(:boolean, name)
+      common = arguments[1].infer_type()
+      arguments[2].check_type(common, "to match its other branch, {name}")
+      common
+    }
+    :min | :max | :power | :round => {
+      for argument in arguments { argument.check_type(:number, name) }
+      :number
+    }
+    :mix => {
+      common = arguments[0].blendable_type(name)
+      arguments[1].check_type(common, "to match its first argument, {name}")
+      arguments[2].check_type(:number, name)
+      common
+    }
+  }
+}
+
+fn Expression.blendable_type(self, user: Str) -> Type {
+  found = @infer_type()
+  if found is not :number | :color {
+    fail type_error(@offset, "{user} needs a number or a color, but this is {found.noun}")
+  }
+
+  found
 }
 
 // The expression has to have passed `check_type`.
@@ -67,6 +114,35 @@ pub fn Expression.evaluate(self, zoom: Zoom) -> Value {
       (a, b) = (left.number(zoom), right.number(zoom))
       order = if a < b { -1 } else if a > b { 1 } else { 0 }
       :boolean(comparison.holds(order, 0))
+    }
+    :call(function, arguments) => call(function, arguments, @offset, zoom)
+  }
+}
+
+fn call(function: Function, arguments: [Expression], offset: Size, zoom: Zoom) -> Value {
+  match function {
+    // Only the chosen branch is evaluated, so a condition can guard a division.
+    :choose => {
+      branch = if arguments[0].evaluate(zoom) is :boolean(true) { 1 } else { 2 }
+      arguments[branch].evaluate(zoom)
+    }
+    :min => :number(arguments[0].number(zoom).min_ignoring_nan(arguments[1].number(zoom)))
+    :max => :number(arguments[0].number(zoom).max_ignoring_nan(arguments[1].number(zoom)))
+    :power =>
+      :number(finite(arguments[0].number(zoom).pow(arguments[1].number(zoom)), offset, zoom))
+    :round => :number(arguments[0].number(zoom).round())
+    :mix => {
+      (from, to) = (arguments[0].evaluate(zoom), arguments[1].evaluate(zoom))
+      share = arguments[2].number(zoom)
+      if not (0.0 <= values.rounded(share) <= 1.0) {
+        found = "{Value.number(share).show()} at zoom {zoom}"
+        fail value_error(
+          arguments[2].offset,
+          "`mix` needs a share from 0 to 1, but this is {found}",
+        )
+      }
+
+      values.blend(from, to, share.clamp(0.0, 1.0))  // The clamp only takes off a rounding error.
     }
   }
 }

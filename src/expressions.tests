@@ -53,6 +53,44 @@ test "syntax errors" {
 test "an expression can be very long, but not very deep" {
   expect at(0, "1" + " + 1".repeat(99_999)) == "100000"
   expect at(0, "(".repeat(199) + "1" + ")".repeat(199)) == "1"
-  expect at(0, each("(", "-").repeat(200) + "1")
+  expect at(0, each("(", "-", "round(").repeat(200) + "1")
     == "1 <- syntax error: an expression can't be nested more than 200 deep"
+}
+
+test "functions of numbers" {
+  expect at(3, "min(zoom, 5) * 10 + max(zoom, 5)") == "35"
+  expect at(8, "min(zoom, 5) * 10 + max(zoom, 5)") == "58"
+  expect at(3, "pow(2, zoom)") == "8"
+  expect at(5, "round(zoom / 2)") == "3"
+  expect at(5, "round(-zoom / 2)") == "-3"
+  expect at(0, each("pow(zoom, -1)", "pow(-1, 0.5)", "pow(10, 999)"))
+    .ends_with(") <- value error: this has no finite value at zoom 0")
+}
+
+test "`if` evaluates one branch, but checks the types of both" {
+  expect at(0, "if(zoom = 0, 7, 1 / zoom)") == "7"
+  expect at(2, "if(zoom = 0, 7, 1 / zoom)") == "0.5"
+  expect at(0, "if(true, 1, red)")
+    == "red) <- type error: to match its other branch, `if` needs a number, but this is a color"
+  expect at(0, "if(1, 2, 3)")
+    == "1, 2, 3) <- type error: `if` needs true or false, but this is a number"
+}
+
+test "`mix` blends numbers, and each channel of colors" {
+  expect at(1, "mix(10, 2, zoom / 4)") == "8"
+  expect at(0, "mix(#00ff10, #ff002000, 0.5)") == "#80801880"
+  expect at(3, "mix(red, blue, zoom * 0.1 / 0.3)") == "#0000ff"
+  expect at(2, "mix(1, 2, zoom)")
+    == "zoom) <- value error: `mix` needs a share from 0 to 1, but this is 2 at zoom 2"
+  expect at(0, "mix(true, false, 0)")
+    .ends_with("type error: `mix` needs a number or a color, but this is true or false")
+  expect at(0, "mix(red, 1, 0)")
+    == "1, 0) <- type error: to match its first argument, `mix` needs a color, but this is a number"
+  expect at(0, "mix(1, 2, red)") == "red) <- type error: `mix` needs a number, but this is a color"
+}
+
+test "mistakes in calls" {
+  expect at(0, "1 + min(1)") == "min(1) <- type error: `min` takes 2 arguments, but has 1"
+  expect at(0, "max(1, red)") == "red) <- type error: `max` needs a number, but this is a color"
+  expect at(0, "sin(1)").starts_with("sin(1) <- syntax error: `sin` isn't a function. The")
 }

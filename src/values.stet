@@ -1,4 +1,4 @@
-// The values of expressions, and how they're printed.
+// The values of expressions, and how they're blended and printed.
 import colors { Color }
 import json
 
@@ -19,6 +19,31 @@ pub fn Value.type_of(self) -> Type {
     :text(_) => :text
     :boolean(_) => :boolean
   }
+}
+
+// Returns the value that's `share` of the way between two numbers or two colors.
+pub fn blend(from: Value, to: Value, share: F64) -> Value {
+  require 0.0 <= share <= 1.0
+
+  if from is :number(a) and to is :number(b) { return :number(between(a, b, share)) }
+  (:color(a), :color(b)) = (from, to) else panic("only numbers and colors are blended")
+
+  red = blend_channel(a.red(), b.red(), share)
+  green = blend_channel(a.green(), b.green(), share)
+  blue = blend_channel(a.blue(), b.blue(), share)
+  :color(colors.rgb(red, green, blue).with_alpha(blend_channel(a.alpha(), b.alpha(), share)))
+}
+
+// This form can't overflow on b - a, and the clamp keeps a rounding error from passing either end.
+fn between(a: F64, b: F64, share: F64) -> F64 {
+  mixed = a * (1.0 - share) + b * share
+  if a <= b { mixed.clamp(a, b) } else { mixed.clamp(b, a) }
+}
+
+// A half rounds up, even if floating point has left it a hair below.
+fn blend_channel(a: u8, b: u8, share: F64) -> u8 {
+  level = between(F64(a), F64(b), share).round_to(9).round()
+  u8(level.to_int(0, 255) else panic("a blend is between its ends"))
 }
 
 // Numbers are printed to three decimal places, which is far finer than a pixel.
