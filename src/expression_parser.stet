@@ -1,8 +1,8 @@
 // Reads the value of a declaration.
 import colors
 import scan { Scanner }
-import ./expressions { Expression, Form, Function, Operation, Operator }
-import ./selector_parser { parse_comparison }
+import ./expressions { Expression, Form, Function, Operation, Operator, Stop, Stops }
+import ./selector_parser { parse_comparison, parse_zoom }
 import ./source { syntax_error, value_error }
 import ./tokens { expected, next_offset, punctuation, word_bytes }
 import ./values { Value }
@@ -82,7 +82,18 @@ fn parse_form(edit input: Scanner) -> Form {
 fn parse_word(edit input: Scanner) -> Form {
   offset = next_offset(edit input)
   word = input.eat_word(word_bytes)
-  if input.eat_token("(") { return parse_call(edit input, word, offset) }
+  if input.eat_token("(") {
+    call: Form = match word {
+      "step" => :curve(:step, parse_stops(edit input))
+      "linear" => :curve(:smooth(1.0), parse_stops(edit input))
+      "exponential" => :curve(:smooth(parse_base(edit input)), parse_stops(edit input))
+      else => :call(function_named(word, offset), parse_arguments(edit input))
+    }
+
+    punctuation(edit input, ")")
+    return call
+  }
+
   if word is "true" | "false" { return :literal(:boolean(word == "true")) }
 
   color = colors.parse(word)
@@ -90,17 +101,41 @@ fn parse_word(edit input: Scanner) -> Form {
   :literal(:color(color))
 }
 
-// Reads what follows the `(` of a call.
-fn parse_call(edit input: Scanner, word: Str, offset: Size) -> Form {
-  function = Function.all.first_where(each => each.word == word) else {
-    known = Function.all.map(each => each.word).join(", ")
+fn function_named(word: Str, offset: Size) -> Function {
+  Function.all.first_where(each => each.word == word) else {
+    known = "step, linear, exponential, " + Function.all.map(each => each.word).join(", ")
     fail syntax_error(offset, "`{word}` isn't a function. The functions are {known}")
   }
+}
 
+fn parse_arguments(edit input: Scanner) -> List<Expression> {
   var arguments: List<Expression> = [parse_relation(edit input)]
   while input.eat_token(",") { arguments.push(parse_relation(edit input)) }
-  punctuation(edit input, ")")
-  :call(function, arguments)
+  arguments
+}
+
+fn parse_base(edit input: Scanner) -> F64 {
+  offset = next_offset(edit input)
+  base = parse_number(edit input)
+  if base <= 0.0 { fail value_error(offset, "the base must be more than 0") }
+  punctuation(edit input, ",")
+  base
+}
+
+fn parse_stops(edit input: Scanner) -> Stops {
+  var stops = List<Stop>()
+  while stops.is_empty() or input.eat_token(",") {
+    offset = next_offset(edit input)
+    zoom = parse_zoom(edit input)
+    if stops.last() is some(last) and zoom <= last.zoom {
+      fail value_error(offset, "stops must go up in zoom, but this one follows {last.zoom}")
+    }
+
+    punctuation(edit input, ":")
+    stops.push(Stop { zoom, value: parse_relation(edit input) })
+  }
+
+  stops
 }
 
 fn parse_literal(edit input: Scanner) -> Value {

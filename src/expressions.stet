@@ -14,6 +14,7 @@ pub type Form =
   | arithmetic(Expression, List<Operation>)
   | compare(Expression, Comparison, Expression)
   | call(Function, List<Expression>)
+  | curve(Curve, Stops)
 
 pub data Operation { offset: Size, operator: Operator, operand: Expression }
 
@@ -32,6 +33,15 @@ pub table Function | word: Str | argument_count: Int {
   round            | "round"   | 1
   mix              | "mix"     | 3
 }
+
+// How a value gets from one stop to the next. In a smooth curve, each zoom level changes it by
+// `base` times as much as the one before did.
+pub type Curve = step | smooth(base: F64)
+
+pub data Stop { zoom: Zoom, value: Expression }
+
+pub type Stops = List<Stop>
+  where it.size > 0 and every i in 1..it.size { it[i - 1].zoom < it[i].zoom }
 
 // Fails unless the expression and all its parts are well typed. `user` is what needs the value.
 pub fn Expression.check_type(self, wanted: Type, user: Str) fails source.Mistake {
@@ -60,6 +70,18 @@ fn Expression.infer_type(self) -> Type {
       :boolean
     }
     :call(function, arguments) => call_type(function, arguments, @offset)
+    :curve(curve, stops) => {
+      common = match curve {
+        :step => stops[0].value.infer_type()
+        :smooth(_) => stops[0].value.blendable_type("a smooth curve")
+      }
+
+      for stop in stops[1..] {
+        stop.value.check_type(common, "to match the first stop, this one")
+      }
+
+      common
+    }
   }
 }
 
@@ -116,7 +138,29 @@ pub fn Expression.evaluate(self, zoom: Zoom) -> Value {
       :boolean(comparison.holds(order, 0))
     }
     :call(function, arguments) => call(function, arguments, @offset, zoom)
+    :curve(curve, stops) => follow_curve(curve, stops, @offset, zoom)
   }
+}
+
+// A curve is flat before its first stop and after its last.
+fn follow_curve(curve: Curve, stops: Stops, offset: Size, zoom: Zoom) -> Value {
+  index = stops.find_last_where(stop => stop.zoom <= zoom) else return stops[0].value.evaluate(zoom)
+  from = stops[index]
+  if curve is :smooth(base) and from.zoom < zoom and stops.get(index + 1) is some(to) {
+    whole = finite(growth(base, to.zoom - from.zoom), offset, zoom)
+    share = growth(base, zoom - from.zoom) / whole
+    return values.blend(from.value.evaluate(zoom), to.value.evaluate(zoom), share)
+  }
+
+  from.value.evaluate(zoom)
+}
+
+// Returns 1 + base + base² + …, with a term for each level. Unlike the closed form, this stays
+// accurate for a base at or near 1.
+fn growth(base: F64, levels: Int) -> F64 {
+  var total = 0.0
+  for level in 0..levels { total += base.powi(level) }
+  total
 }
 
 fn call(function: Function, arguments: [Expression], offset: Size, zoom: Zoom) -> Value {

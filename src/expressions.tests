@@ -94,3 +94,44 @@ test "mistakes in calls" {
   expect at(0, "max(1, red)") == "red) <- type error: `max` needs a number, but this is a color"
   expect at(0, "sin(1)").starts_with("sin(1) <- syntax error: `sin` isn't a function. The")
 }
+
+fn first_seven(text: Str) -> Text { List.filled_by(7, zoom => at(zoom, text)).join(" ") }
+
+test "curves pass through their stops, and are flat outside them" {
+  expect first_seven("step(2: 1, 4: 5, 5: 0)") == "1 1 1 1 5 0 0"
+  expect first_seven("linear(1: 2, 3: 10, 5: 0)") == "2 2 6 10 5 0 0"
+  expect first_seven("exponential(2, 1: 1, 5: 16)") == "1 1 2 4 8 16 16"
+  expect first_seven("exponential(0.5, 0: 0, 3: 7)") == "0 4 6 7 7 7 7"
+  expect first_seven("exponential(1.000000000000001, 0: 0, 6: 6)") == "0 1 2 3 4 5 6"
+  expect first_seven("linear(3: zoom * 2)") == "0 2 4 6 8 10 12"
+  expect at(1, "linear(0: black, 4: #80ff08)") == "#204002"
+  expect at(22, `step(0: "dot", 22: "pin")`) == `"pin"`
+}
+
+test "a smooth curve never turns back between two stops" (
+  tenths: u8,
+  low: u16,
+  rise: u16,
+  zoom: Zoom,
+) {
+  base = F64(Int(tenths) + 1) / 10.0
+  curve = "exponential({base}, 2: {low}, 20: {Int(low) + rise})"
+  here = at(zoom, curve).to_float() else panic("not a number")
+  before = at(max(zoom - 1, 0), curve).to_float() else panic("not a number")
+  expect F64(low) <= before <= here <= F64(Int(low) + rise)
+}
+
+test "mistakes in curves" {
+  expect at(0, "linear(5: 1, 5: 2)")
+    == "5: 2) <- value error: stops must go up in zoom, but this one follows 5"
+  expect at(0, "step(23: 1)")
+    == "23: 1) <- value error: a zoom level is a whole number from 0 to 22"
+  expect at(0, "step()") == ") <- syntax error: expected a zoom level, but found `)`"
+  expect at(0, "step(1: 1, 2: red)")
+    == "red) <- type error: to match the first stop, this one needs a number, but this is a color"
+  expect at(0, `linear(1: "a")`)
+    == `"a") <- type error: a smooth curve needs a number or a color, but this is text`
+  expect at(0, "exponential(0, 1: 1)") == "0, 1: 1) <- value error: the base must be more than 0"
+  expect at(1, "exponential(1{"0".repeat(20)}, 0: 1, 22: 2)")
+    .ends_with("value error: this has no finite value at zoom 1")
+}
