@@ -1,0 +1,118 @@
+// Finds the declarations that never win for a list of features.
+import ./cascade { matches, wins }
+import ./features { Feature }
+import ./stylesheet { Declaration, Stylesheet }
+import ./zooms { Zoom, max_zoom }
+
+// One feature, by its index, at one zoom.
+pub data Scene { feature: Size, zoom: Zoom }
+
+// Each verdict has an example. `winner` is the index of the declaration that wins there instead.
+pub type Verdict = unmatched | overridden(Scene, winner: Size) | needed(Scene)
+
+pub spec fn ever_matches(sheet: Stylesheet, declaration: Declaration, features: [Feature]) -> Bool {
+  any feature in features {
+    any zoom in 0..=max_zoom { matches(sheet, declaration, feature, zoom) }
+  }
+}
+
+pub spec fn ever_wins(sheet: Stylesheet, declaration: Declaration, features: [Feature]) -> Bool {
+  any feature in features {
+    any zoom in 0..=max_zoom { wins(sheet, declaration, feature, zoom) }
+  }
+}
+
+// Each verdict's example is true.
+spec fn are_justified(verdicts: [Verdict], sheet: Stylesheet, features: [Feature]) -> Bool {
+  verdicts.size == sheet.declarations.size and every index, declaration in sheet.declarations {
+    match verdicts[index] {
+      :unmatched => true
+      :overridden(scene, winner) => scene.feature < features.size
+        and matches(sheet, declaration, features[scene.feature], scene.zoom)
+        and winner < sheet.declarations.size
+        and sheet.declarations[winner].property == declaration.property
+        and wins(sheet, sheet.declarations[winner], features[scene.feature], scene.zoom)
+      :needed(scene) => scene.feature < features.size
+        and wins(sheet, declaration, features[scene.feature], scene.zoom)
+    }
+  }
+}
+
+// No verdict overlooks a match or a win for this feature at this zoom.
+spec fn covers(verdicts: [Verdict], sheet: Stylesheet, feature: Feature, zoom: Zoom) -> Bool {
+  verdicts.size == sheet.declarations.size and every index, declaration in sheet.declarations {
+    (not matches(sheet, declaration, feature, zoom) or verdicts[index] is not :unmatched)
+      and (not wins(sheet, declaration, feature, zoom) or verdicts[index] is :needed(_))
+  }
+}
+
+// A verdict can only go from unmatched to overridden to needed.
+spec fn only_rise(before: [Verdict], after: [Verdict]) -> Bool {
+  before.size == after.size and every index, verdict in before {
+    (verdict is :unmatched or after[index] is not :unmatched)
+      and (verdict is not :needed(_) or after[index] is :needed(_))
+  }
+}
+
+// Returns a verdict for each declaration.
+pub fn judge(sheet: Stylesheet, features: [Feature]) -> List<Verdict> {
+  claim result.size == sheet.declarations.size
+  claim every index, declaration in sheet.declarations {
+    (result[index] is :overridden(_, _))
+      == (ever_matches(sheet, declaration, features)
+        and not ever_wins(sheet, declaration, features))
+  }
+
+  claim every index, declaration in sheet.declarations {
+    (result[index] is :unmatched) == not ever_matches(sheet, declaration, features)
+  }
+
+  claim are_justified(result, sheet, features)
+
+  var verdicts = List.filled(sheet.declarations.size, Verdict.unmatched)
+  for index in 0..features.size {
+    invariant are_justified(verdicts, sheet, features)
+    invariant every done in 0..index {
+      every zoom in 0..=max_zoom { covers(verdicts, sheet, features[done], zoom) }
+    }
+
+    observe_feature(edit verdicts, sheet, features, index)
+  }
+
+  verdicts
+}
+
+fn observe_feature(
+  edit verdicts: List<Verdict>,
+  sheet: Stylesheet,
+  features: [Feature],
+  index: Size,
+) {
+  proved require index < features.size and are_justified(verdicts, sheet, features)
+  claim are_justified(verdicts, sheet, features) and only_rise(old verdicts, verdicts)
+  claim every zoom in 0..=max_zoom { covers(verdicts, sheet, features[index], zoom) }
+
+  for zoom in 0..max_zoom + 1 {
+    invariant are_justified(verdicts, sheet, features) and only_rise(old verdicts, verdicts)
+    invariant every done in 0..zoom { covers(verdicts, sheet, features[index], done) }
+
+    observe(edit verdicts, sheet, features, Scene { feature: index, zoom })
+  }
+}
+
+fn observe(edit verdicts: List<Verdict>, sheet: Stylesheet, features: [Feature], scene: Scene) {
+  proved require scene.feature < features.size and are_justified(verdicts, sheet, features)
+  claim are_justified(verdicts, sheet, features) and only_rise(old verdicts, verdicts)
+  claim covers(verdicts, sheet, features[scene.feature], scene.zoom)
+
+  outcome = cascade.run(sheet, features[scene.feature], scene.zoom)
+  for index, declaration in sheet.declarations {
+    if outcome.ranks[declaration.rule] is none { continue }
+    winner = outcome.winners[Int(declaration.property)] else panic("whatever matches has a winner")
+    if winner.declaration == index {
+      verdicts[index] = :needed(scene)
+    } else if verdicts[index] is :unmatched {
+      verdicts[index] = :overridden(scene, winner.declaration)
+    }
+  }
+}

@@ -1,0 +1,46 @@
+import ./features { parse }
+import ./parser
+
+const roads = `
+  [{"id": "M1", "layer": "road", "attributes": {"kind": "motorway"}},
+   {"id": "B2", "layer": "road", "attributes": {"kind": "lane"}}]
+  `
+
+fn verdicts(style: Str, features: Str = roads) -> Text {
+  judge(parser.parse(style), parse(features))
+    .map(verdict => match verdict {
+      :unmatched => "unmatched"
+      :overridden(_, _) => "overridden"
+      :needed(_) => "needed"
+    })
+    .join(" ")
+}
+
+test "of identical declarations, the last is kept" {
+  expect verdicts(`#road { width: 1; width: 1; dash: 1; width: 1 }`)
+    == "overridden overridden needed needed"
+}
+
+test "several declarations can override one between them" {
+  expect verdicts(`* { width: 1 } [zoom < 9] { width: 2 } [zoom >= 9] { width: 3 }`)
+    == "overridden needed needed"
+  expect verdicts(`* { width: 1 } [kind = "lane"] { width: 2 } [kind = "motorway"] { width: 3 }`)
+    == "overridden needed needed"
+}
+
+test "one win is enough, at any zoom" {
+  zoom = each(0..=max_zoom)
+  expect verdicts("* \{ width: 1 } [zoom != {zoom}], [kind = \"motorway\"] \{ width: 2 }")
+    == "needed needed"
+}
+
+test "a declaration that matches nothing isn't overridden" {
+  expect verdicts(`#rail { width: 1; width: 2 } [zoom < 5] { [zoom > 5] { width: 3 } }`)
+    == "unmatched unmatched unmatched"
+  expect verdicts(`* { width: 1; width: 2 }`, "[]") == "unmatched unmatched"
+}
+
+test "the example is the first place where the declaration loses" {
+  sheet = parser.parse(`[kind = "lane"][zoom > 6] { width: 1 } #road { width: 2 }`)
+  expect judge(sheet, parse(roads))[0] == :overridden(Scene { feature: 1, zoom: 7 }, 1)
+}
