@@ -151,26 +151,42 @@ pub fn run(sheet: Stylesheet, feature: Feature, zoom: Zoom) -> Outcome {
   Outcome { ranks, winners }
 }
 
+// A property is set if any declaration of it matches, and then it has the winner's value.
+pub spec fn is_drawn_as(sheet: Stylesheet, feature: Feature, zoom: Zoom, values: [Text?]) -> Bool {
+  values.size == Property.all.size
+    and every declaration in sheet.declarations {
+      if matches(sheet, declaration, feature, zoom) {
+        values[Int(declaration.property)] is not none
+      }
+    }
+    and every slot, value in values {
+      value is none or any declaration in sheet.declarations {
+        Int(declaration.property) == slot
+          and wins(sheet, declaration, feature, zoom)
+          and value == declaration.values[zoom]
+      }
+    }
+}
+
 // Returns the value of each property in `Property.all`, or none if no declaration of it matches.
 pub fn resolve(sheet: Stylesheet, feature: Feature, zoom: Zoom) -> List<Text?> {
-  claim result.size == Property.all.size
-
-  // A property is set if any declaration of it matches, and then it has the winner's value.
-  claim every declaration in sheet.declarations {
-    if matches(sheet, declaration, feature, zoom) { result[Int(declaration.property)] is not none }
-  }
-
-  claim every slot, value in result {
-    value is none or any declaration in sheet.declarations {
-      Int(declaration.property) == slot
-        and wins(sheet, declaration, feature, zoom)
-        and value == declaration.values[zoom]
-    }
-  }
+  claim is_drawn_as(sheet, feature, zoom, result)
 
   run(sheet, feature, zoom).winners.map(found => {
     winner = try found
     sheet.declarations[winner.declaration].values[zoom]
       else panic("a declaration has a value at each zoom that its rule can match")
   })
+}
+
+pub proof fn winner_is_unique(
+  sheet: Stylesheet,
+  a: Declaration,
+  b: Declaration,
+  feature: Feature,
+  zoom: Zoom,
+) {
+  require sheet.declarations.has(a) and sheet.declarations.has(b) and a.property == b.property
+  require wins(sheet, a, feature, zoom) and wins(sheet, b, feature, zoom)
+  claim a == b
 }

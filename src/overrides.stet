@@ -1,5 +1,5 @@
 // Finds the declarations that never win for a list of features.
-import ./cascade { matches, wins }
+import ./cascade { is_drawn_as, matches, wins }
 import ./features { Feature }
 import ./stylesheet { Declaration, Stylesheet }
 import ./zooms { Zoom, max_zoom }
@@ -113,6 +113,75 @@ fn observe(edit verdicts: List<Verdict>, sheet: Stylesheet, features: [Feature],
       verdicts[index] = :needed(scene)
     } else if verdicts[index] is :unmatched {
       verdicts[index] = :overridden(scene, winner.declaration)
+    }
+  }
+}
+
+// `pruned` is `sheet` with some or all of the reported declarations deleted, and nothing else.
+pub spec fn is_pruned(pruned: Stylesheet, sheet: Stylesheet, verdicts: [Verdict]) -> Bool {
+  identical(pruned.rules, sheet.rules)
+    and verdicts.size == sheet.declarations.size
+    and every declaration in pruned.declarations { sheet.declarations.has(declaration) }
+    and every index, declaration in sheet.declarations {
+      if verdicts[index] is :needed(_) { pruned.declarations.has(declaration) }
+    }
+}
+
+pub proof fn deleting_changes_nothing(
+  sheet: Stylesheet,
+  pruned: Stylesheet,
+  features: [Feature],
+  index: Size,
+  zoom: Zoom,
+) {
+  require index < features.size
+  claim if judge(sheet, features) returns verdicts
+      and is_pruned(pruned, sheet, verdicts)
+      and cascade.resolve(sheet, features[index], zoom) returns before
+      and cascade.resolve(pruned, features[index], zoom) returns after {
+    after == before
+  }
+
+  if judge(sheet, features) returns verdicts
+      and is_pruned(pruned, sheet, verdicts)
+      and cascade.resolve(sheet, features[index], zoom) returns before
+      and cascade.resolve(pruned, features[index], zoom) returns after {
+    keeping_the_winners_is_enough(sheet, pruned, features[index], zoom, before, after)
+  }
+}
+
+proof fn keeping_the_winners_is_enough(
+  sheet: Stylesheet,
+  pruned: Stylesheet,
+  feature: Feature,
+  zoom: Zoom,
+  before: [Text?],
+  after: [Text?],
+) {
+  require identical(pruned.rules, sheet.rules)
+  require every declaration in pruned.declarations { sheet.declarations.has(declaration) }
+  require every declaration in sheet.declarations {
+    if wins(sheet, declaration, feature, zoom) { pruned.declarations.has(declaration) }
+  }
+
+  require is_drawn_as(sheet, feature, zoom, before) and is_drawn_as(pruned, feature, zoom, after)
+  claim after == before
+
+  prove every slot in 0..before.size { after[slot] == before[slot] } by {
+    if sheet.declarations.first_where(
+      each => Int(each.property) == slot
+        and wins(sheet, each, feature, zoom)
+        and before[slot] == each.values[zoom]
+    ) is some(winner) {
+      prove wins(pruned, winner, feature, zoom)
+      prove after[slot] is not none
+      prove every other in pruned.declarations {
+        if Int(other.property) == slot and wins(pruned, other, feature, zoom) { other == winner }
+      } by {
+        cascade.winner_is_unique(pruned, other, winner, feature, zoom)
+      }
+    } else {
+      prove before[slot] is none
     }
   }
 }
