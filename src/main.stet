@@ -4,7 +4,7 @@ import io
 import ./features { Feature }
 import ./parser
 import ./report
-import ./source
+import ./source { SourceFile }
 import ./stylesheet { Stylesheet }
 import ./zooms { Zoom }
 
@@ -14,14 +14,22 @@ data Options { command: Command }
 type Command =
   // print each feature's properties
   | resolve(stylesheet: cli.File, features: cli.File, ResolveOptions)
+  // list the declarations that never win
+  | check(stylesheet: cli.File, features: cli.File, CheckOptions)
 
 data ResolveOptions {
   zoom: Zoom,  // the zoom level
 }
 
+data CheckOptions {
+  unmatched: Bool,  // also list the declarations that match no feature
+}
+
 Options is cli.Cli { command as "COMMAND" }
 ResolveOptions is cli.Cli { zoom as "-z --zoom LEVEL" }
+CheckOptions is cli.Cli
 
+const exit_findings = 1
 const exit_bad_input = 2
 const exit_lost_output = 3
 
@@ -32,7 +40,7 @@ fn read_file(file: cli.File) -> List<u8> {
   io.read(file.path()) catch e { fail BadInput { message: "mapstyle: {e}" } }
 }
 
-fn load_stylesheet(file: cli.File) -> Stylesheet {
+fn load_stylesheet(file: cli.File) -> (SourceFile, Stylesheet) {
   contents = read_file(file)
   bytes = contents.strip_prefix("\u{feff}") else contents
   text = bytes.utf8_lossy()
@@ -41,7 +49,7 @@ fn load_stylesheet(file: cli.File) -> Stylesheet {
       fail source.syntax_error(offset, "this isn't valid UTF-8")
     }
 
-    parser.parse(text)
+    (SourceFile { name: file.text(), text }, parser.parse(text))
   } catch mistake {
     fail BadInput { message: mistake.show(file.text(), text) }
   }
@@ -57,7 +65,7 @@ fn load_features(file: cli.File) -> List<Feature> {
 fn run(command: Command) -> u8 {
   match command {
     :resolve(stylesheet_file, features_file, options) => {
-      sheet = load_stylesheet(stylesheet_file)
+      (_, sheet) = load_stylesheet(stylesheet_file)
       all_features = load_features(features_file)
       io.with_stdout(
         add => for feature in all_features {
@@ -66,6 +74,12 @@ fn run(command: Command) -> u8 {
       )
 
       0
+    }
+    :check(stylesheet_file, features_file, options) => {
+      (file, sheet) = load_stylesheet(stylesheet_file)
+      findings = report.findings(file, sheet, load_features(features_file), options.unmatched)
+      io.with_stdout(add => add(findings.text))
+      if findings.count > 0 { exit_findings } else { 0 }
     }
   }
 }

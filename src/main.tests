@@ -42,6 +42,37 @@ test "resolve prints each feature's properties" with scenarios {
   })
 }
 
+test "check lists what's overridden, with an example" with scenarios {
+  expected = `
+    s:1:9: overridden: dash loses everywhere it matches
+      for M1 (road) at zoom 0, the one at 2:22 comes later with the same rank, 1,0,0
+    s:3:22: overridden: dash loses everywhere it matches
+      for M1 (road) at zoom 4, the one at 2:22 has rank 1,0,0 against 0,1,1
+    4 declarations: 2 overridden, 1 unmatched
+
+    `
+
+  with_tool(() => {
+    write_file(
+      "s",
+      "#road \{ dash: 1 }\n#\"é\", #river, #road \{dash: 2 }\n[lanes] [zoom > 3] \{ dash: 3 } #rail \{ dash: 4 }",
+    )
+    expect run_command("check s f") == CommandResult { exit_code: 1, stdout: expected }
+  })
+}
+
+test "check lists what's unmatched only if it's asked to" with scenarios {
+  summary = "1 declaration: 0 overridden, 1 unmatched\n"
+  with_tool(() => {
+    write_file("s", `#rail { width: 1 }`)
+    expect run_command("check s f") == CommandResult { stdout: summary }
+    expect run_command("check s f --unmatched") == CommandResult {
+      exit_code: 1,
+      stdout: "s:1:9: unmatched: width matches no feature at any zoom\n{summary}",
+    }
+  })
+}
+
 test "a mistake in the stylesheet is shown in its place" with scenarios {
   with_tool(() => {
     write_file("s", "\u{feff}#unused \{\n  width: red;\n}")

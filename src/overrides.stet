@@ -1,14 +1,18 @@
 // Finds the declarations that never win for a list of features.
-import ./cascade { is_drawn_as, matches, wins }
+import ./cascade { Winner, is_drawn_as, matches, wins }
 import ./features { Feature }
+import ./selectors { Rank }
 import ./stylesheet { Declaration, Stylesheet }
 import ./zooms { Zoom, max_zoom }
 
 // One feature, by its index, at one zoom.
 pub data Scene { feature: Size, zoom: Zoom }
 
-// Each verdict has an example. `winner` is the index of the declaration that wins there instead.
-pub type Verdict = unmatched | overridden(Scene, winner: Size) | needed(Scene)
+// A scene that a declaration matches with this rank, and what wins there instead.
+pub data Loss { scene: Scene, rank: Rank, winner: Winner }
+
+// Each verdict has an example.
+pub type Verdict = unmatched | overridden(Loss) | needed(Scene)
 
 pub spec fn ever_matches(sheet: Stylesheet, declaration: Declaration, features: [Feature]) -> Bool {
   any feature in features {
@@ -27,11 +31,11 @@ spec fn are_justified(verdicts: [Verdict], sheet: Stylesheet, features: [Feature
   verdicts.size == sheet.declarations.size and every index, declaration in sheet.declarations {
     match verdicts[index] {
       :unmatched => true
-      :overridden(scene, winner) => scene.feature < features.size
+      :overridden(Loss { scene, winner, .. }) => scene.feature < features.size
         and matches(sheet, declaration, features[scene.feature], scene.zoom)
-        and winner < sheet.declarations.size
-        and sheet.declarations[winner].property == declaration.property
-        and wins(sheet, sheet.declarations[winner], features[scene.feature], scene.zoom)
+        and winner.declaration < sheet.declarations.size
+        and sheet.declarations[winner.declaration].property == declaration.property
+        and wins(sheet, sheet.declarations[winner.declaration], features[scene.feature], scene.zoom)
       :needed(scene) => scene.feature < features.size
         and wins(sheet, declaration, features[scene.feature], scene.zoom)
     }
@@ -58,7 +62,7 @@ spec fn only_rise(before: [Verdict], after: [Verdict]) -> Bool {
 pub fn judge(sheet: Stylesheet, features: [Feature]) -> List<Verdict> {
   claim result.size == sheet.declarations.size
   claim every index, declaration in sheet.declarations {
-    (result[index] is :overridden(_, _))
+    (result[index] is :overridden(_))
       == (ever_matches(sheet, declaration, features)
         and not ever_wins(sheet, declaration, features))
   }
@@ -107,12 +111,12 @@ fn observe(edit verdicts: List<Verdict>, sheet: Stylesheet, features: [Feature],
 
   outcome = cascade.run(sheet, features[scene.feature], scene.zoom)
   for index, declaration in sheet.declarations {
-    if outcome.ranks[declaration.rule] is none { continue }
+    rank = outcome.ranks[declaration.rule] else continue
     winner = outcome.winners[Int(declaration.property)] else panic("whatever matches has a winner")
     if winner.declaration == index {
       verdicts[index] = :needed(scene)
     } else if verdicts[index] is :unmatched {
-      verdicts[index] = :overridden(scene, winner.declaration)
+      verdicts[index] = :overridden(Loss { scene, rank, winner })
     }
   }
 }

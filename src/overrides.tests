@@ -10,7 +10,7 @@ fn verdicts(style: Str, features: Str = roads) -> Text {
   judge(parser.parse(style), parse(features))
     .map(verdict => match verdict {
       :unmatched => "unmatched"
-      :overridden(_, _) => "overridden"
+      :overridden(_) => "overridden"
       :needed(_) => "needed"
     })
     .join(" ")
@@ -42,5 +42,9 @@ test "a declaration that matches nothing isn't overridden" {
 
 test "the example is the first place where the declaration loses" {
   sheet = parser.parse(`[kind = "lane"][zoom > 6] { width: 1 } #road { width: 2 }`)
-  expect judge(sheet, parse(roads))[0] == :overridden(Scene { feature: 1, zoom: 7 }, 1)
+  expect judge(sheet, parse(roads))[0] == :overridden(Loss {
+    scene: Scene { feature: 1, zoom: 7 },
+    rank: Rank { layers: 0, attributes: 1, zooms: 1 },
+    winner: Winner { declaration: 1, rank: Rank { layers: 1, attributes: 0, zooms: 0 } },
+  })
 }

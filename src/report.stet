@@ -1,7 +1,10 @@
 // What the commands print.
+import scan
 import ./cascade
 import ./features { Feature }
+import ./overrides { Loss, Verdict }
 import ./properties { Property }
+import ./source { SourceFile }
 import ./stylesheet { Stylesheet }
 import ./values { quoted }
 import ./zooms { Zoom }
@@ -14,6 +17,59 @@ pub fn drawing_properties(sheet: Stylesheet, feature: Feature, zoom: Zoom) -> Te
   }
 
   lines
+}
+
+pub data Findings { text: Text, count: Int }
+
+// Lists the overridden declarations, and the unmatched ones if asked, and ends with a summary.
+pub fn findings(
+  file: SourceFile,
+  sheet: Stylesheet,
+  features: [Feature],
+  lists_unmatched: Bool,
+) -> Findings {
+  verdicts = overrides.judge(sheet, features)
+  lines = scan.LineIndex.new(file.text)
+  var text = "", count = 0
+  for index, declaration in sheet.declarations {
+    word = declaration.property.word
+    finding = match verdicts[index] {
+      :overridden(loss) => {
+        winner_place = place(lines, sheet.declarations[loss.winner.declaration].offset)
+        "overridden: {word} loses everywhere it matches\n  {example(loss, features, winner_place)}"
+      }
+      :unmatched if lists_unmatched => "unmatched: {word} matches no feature at any zoom"
+      :unmatched | :needed(_) => continue
+    }
+
+    text.add("{file.name}:{place(lines, declaration.offset)}: {finding}\n")
+    count += 1
+  }
+
+  Findings { text: text + summary(verdicts), count }
+}
+
+fn place(lines: scan.LineIndex, offset: Size) -> Text {
+  position = lines.position(offset)
+  "{position.line}:{position.column}"
+}
+
+fn example(loss: Loss, features: [Feature], winner_place: Str) -> Text {
+  scene = "{describe(features[loss.scene.feature])} at zoom {loss.scene.zoom}"
+  reason = if loss.winner.rank == loss.rank {
+    "comes later with the same rank, {loss.rank}"
+  } else {
+    "has rank {loss.winner.rank} against {loss.rank}"
+  }
+
+  "for {scene}, the one at {winner_place} {reason}"
+}
+
+fn summary(verdicts: [Verdict]) -> Text {
+  overridden = verdicts.count(verdict => verdict is :overridden(_))
+  unmatched = verdicts.count(verdict => verdict is :unmatched)
+  total = verdicts.size.with_noun("declaration", "declarations")
+  "{total}: {overridden.with_commas()} overridden, {unmatched.with_commas()} unmatched\n"
 }
 
 fn describe(feature: Feature) -> Text { "{show_name(feature.id)} ({show_name(feature.layer)})" }

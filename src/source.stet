@@ -1,7 +1,9 @@
-// Mistakes in a stylesheet, and how they're shown to its author.
+// A stylesheet's text, the mistakes in it, and how they're shown to its author.
 import printf
 import scan
 import unicode
+
+pub data SourceFile { name: Text, text: Text }
 
 pub table Kind | title: Str {
   syntax       | "syntax error"

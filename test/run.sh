@@ -24,6 +24,11 @@ printf 'A1 (road)\n  width: 2\n' > expected
 expect_exit 0 "$PROGRAM" resolve style features --zoom 6
 diff expected out
 
+expect_exit 0 "$PROGRAM" check style features
+echo '#road { width: 3 }' >> style
+expect_exit 1 "$PROGRAM" check style features
+expect_text out 'style:1:9: overridden: width'
+
 expect_exit 2 "$PROGRAM" resolve missing features --zoom 6
 expect_text err 'no such file or folder'
 
