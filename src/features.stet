@@ -1,8 +1,8 @@
 // Map features, and the JSON file that lists them.
 import json
+import ./numbers { Number }
 
-// A number keeps its digits, so that two 64-bit ids never compare as equal through rounding.
-pub type Attribute = text(Text) | number(json.Number) | boolean(Bool)
+pub type Attribute = text(Text) | number(Number) | boolean(Bool)
 
 pub data Feature { id: Text, layer: Text, attributes: Map<Text, Attribute> }
 
@@ -36,14 +36,7 @@ fn read_attribute(node: json.Node) -> Attribute? {
     :null => none
     :text(text) => :text(text)
     :bool(truth) => :boolean(truth)
-    :number(digits) => {
-      number = json.Number.of(digits) else panic("the JSON parser has checked the digits")
-      if number.compare(json.Number.from_int(1)) is none {
-        fail node.error("has an exponent of more than 15 digits")
-      }
-
-      :number(number)
-    }
+    :number(digits) => :number(numbers.parse(digits) else fail node.error("has a huge exponent"))
     else => fail node.error("must be a string, a number, true, false or null")
   }
 }

@@ -11,7 +11,7 @@ test "features are read in order, with each kind of attribute" {
 
   attributes = Map.of_pairs([
     (Text("kind"), Attribute.text("a")),
-    (Text("lanes"), Attribute.number(json.Number.from_int(4))),
+    (Text("lanes"), Attribute.number(numbers.parse("4") else panic("not a number"))),
     (Text("toll"), Attribute.boolean(true)),
   ])
   expect features == [
@@ -30,8 +30,8 @@ test "a mistake is named by its path" {
   expect problem(`[{"id": 1, "layer": "a", "attributes": {"b": []}}]`)
     == `"[0].attributes.b": must be a string, a number, true, false or null`
   expect problem(`[{"id": 1, "layer": "a", "attributes": {"b": 1e1000000000000000}}]`)
-    == `"[0].attributes.b": has an exponent of more than 15 digits`
+    == `"[0].attributes.b": has a huge exponent`
   expect problem(`[{"id": 1, "layer": "a", "attributes": {"b": 0e1000000000000000}}]`)
-    == `"[0].attributes.b": has an exponent of more than 15 digits`
+    == `"[0].attributes.b": has a huge exponent`
   expect problem(`[{"id": 1,]`) == "must be JSON, but has a syntax error at byte 10"
 }

@@ -1,6 +1,7 @@
 // Reads selectors, such as `#road[kind = "motorway"][zoom >= 8], #rail`.
 import scan { Scanner }
 import ./features { Attribute }
+import ./numbers
 import ./selectors { Comparison, Condition, Selector }
 import ./source { syntax_error, type_error, value_error }
 import ./tokens { expected, name_bytes, next_offset, punctuation }
@@ -75,12 +76,12 @@ pub fn parse_comparison(edit input: Scanner) -> Comparison? {
 
 pub fn parse_zoom(edit input: Scanner) -> Zoom {
   offset = next_offset(edit input)
-  if not is_at_number(edit input) and not input.rest.starts_with("\"") {
-    fail expected(edit input, "a zoom level")
+  if input.rest.starts_with("\"") {
+    fail type_error(offset, "a zoom level is a number, but this is text")
   }
 
-  :number(number) = parse_literal(edit input)
-    else fail type_error(offset, "a zoom level is a number, but this is text")
+  if not is_at_number(edit input) { fail expected(edit input, "a zoom level") }
+  number = tokens.number(edit input)
   if number.source.to_int() is some(level) and Zoom.of(level) is some(zoom) { return zoom }
 
   fail value_error(offset, "a zoom level is a whole number from 0 to {max_zoom}")
@@ -94,7 +95,10 @@ fn parse_literal(edit input: Scanner) -> Attribute {
   if tokens.string(edit input) is some(text) { return :text(text) }
   if input.eat_keyword("true", name_bytes) { return :boolean(true) }
   if input.eat_keyword("false", name_bytes) { return :boolean(false) }
-  if is_at_number(edit input) { return :number(tokens.number(edit input)) }
+  if is_at_number(edit input) {
+    digits = tokens.number(edit input).source
+    return :number(numbers.parse(digits) else panic("a number in a stylesheet has no exponent"))
+  }
 
   fail expected(edit input, "a number, text in double quotes, true or false")
 }

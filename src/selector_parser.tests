@@ -1,5 +1,3 @@
-import json
-
 fn conditions(text: Str) -> List<List<Condition>> {
   var input = tokens.start(text)
   parse_selectors(edit input).map(selector => selector.conditions)
@@ -26,7 +24,7 @@ test "each kind of selector" {
     [
       :attribute("kind", :compare(:not_equal, :text(`a"b`))),
       :attribute("toll", :compare(:equal, :boolean(false))),
-      :attribute("zoom", :compare(:less, :number(json.Number.from_int(-2)))),
+      :attribute("zoom", :compare(:less, :number(numbers.parse("-2") else panic("not a number")))),
       :attribute("zoom-level", :present),
     ],
   ]

@@ -1,5 +1,4 @@
 // Selectors: what they match, and how specific they are.
-import json
 import ./features { Attribute, Feature }
 import ./zooms { Zoom }
 
@@ -36,8 +35,7 @@ fn AttributeTest.passes(self, found: read Attribute?) -> Bool {
     :compare(comparison, wanted) => {
       actual = found else return comparison is :not_equal
       if actual is :number(left) and wanted is :number(right) {
-        order = left.compare(right) else panic("huge exponents are refused as they're read")
-        return comparison.holds(order, 0)
+        return comparison.holds(left.compare(right), 0)
       }
 
       not comparison.needs_numbers() and (actual == wanted) == (comparison is :equal)

@@ -1,4 +1,6 @@
-fn number(digits: Str) -> Attribute { :number(json.Number.of(digits) else panic("not a number")) }
+import ./numbers
+
+fn number(digits: Str) -> Attribute { :number(numbers.parse(digits) else panic("not a number")) }
 
 fn road(lanes: Attribute?) -> Feature {
   var attributes = Map<Text, Attribute>()
