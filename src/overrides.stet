@@ -1,6 +1,7 @@
 // Finds the declarations that never win for a list of features.
 import ./cascade { Winner, is_drawn_as, matches, wins }
 import ./features { Feature }
+import ./profiles { Profile, describes, profile_of }
 import ./selectors { Rank }
 import ./stylesheet { Declaration, Stylesheet }
 import ./zooms { Zoom, max_zoom }
@@ -74,16 +75,52 @@ pub fn judge(sheet: Stylesheet, features: [Feature]) -> List<Verdict> {
   claim are_justified(result, sheet, features)
 
   var verdicts = List.filled(sheet.declarations.size, Verdict.unmatched)
+  var first_with = Map<Profile, Size>()
   for index in 0..features.size {
     invariant are_justified(verdicts, sheet, features)
     invariant every done in 0..index {
       every zoom in 0..=max_zoom { covers(verdicts, sheet, features[done], zoom) }
     }
 
+    invariant every seen, first in first_with {
+      first < index and describes(seen, sheet.rules, sheet.rules.size, features[first])
+    }
+
+    // Most features of a real map look just like an earlier one, and so have nothing to add.
+    profile = profile_of(sheet, features[index])
+    if first_with.get(profile) is some(first) {
+      prove every zoom in 0..=max_zoom { covers(verdicts, sheet, features[index], zoom) } by {
+        covers_lookalike(verdicts, sheet, profile, features[first], features[index], zoom)
+      }
+
+      continue
+    }
+
+    first_with[profile] = index
     observe_feature(edit verdicts, sheet, features, index)
   }
 
   verdicts
+}
+
+proof fn covers_lookalike(
+  verdicts: [Verdict],
+  sheet: Stylesheet,
+  profile: [(Int, Int)],
+  a: Feature,
+  b: Feature,
+  zoom: Zoom,
+) {
+  require describes(profile, sheet.rules, sheet.rules.size, a)
+  require describes(profile, sheet.rules, sheet.rules.size, b)
+  require covers(verdicts, sheet, a, zoom)
+  claim covers(verdicts, sheet, b, zoom)
+
+  prove every index in 0..sheet.rules.size {
+    cascade.rule_rank(sheet.rules, index, a, zoom) == cascade.rule_rank(sheet.rules, index, b, zoom)
+  } by {
+    profiles.same_profile_same_rank(sheet, profile, a, b, index, zoom)
+  }
 }
 
 fn observe_feature(

@@ -45,12 +45,16 @@ fn AttributeTest.passes(self, found: read Attribute?) -> Bool {
 
 pub type Condition = layer(Text) | attribute(Text, AttributeTest) | zoom(Comparison, Zoom)
 
-pub fn Condition.holds(self, feature: Feature, zoom: Zoom) -> Bool {
+fn Condition.fits(self, feature: Feature) -> Bool {
   match self {
     :layer(name) => feature.layer == name
     :attribute(name, test) => test.passes(feature.attributes.get(name))
-    :zoom(comparison, level) => comparison.holds(zoom, level)
+    :zoom(_, _) => true
   }
+}
+
+fn Condition.allows(self, zoom: Zoom) -> Bool {
+  if self is :zoom(comparison, level) { comparison.holds(zoom, level) } else { true }
 }
 
 // How many conditions of each kind there are. Ranks are compared field by field, in this order.
@@ -74,14 +78,17 @@ pub fn Rank.plus(self, other: Rank) -> Rank {
 pub data Selector { conditions: List<Condition> }
 
 pub fn Selector.matches(self, feature: Feature, zoom: Zoom) -> Bool {
-  @conditions.all(condition => condition.holds(feature, zoom))
+  @fits(feature) and @allows(zoom)
 }
 
-// Returns whether the zoom conditions hold, whatever the others say.
+// Returns whether the conditions on the layer and the attributes hold.
+pub fn Selector.fits(self, feature: Feature) -> Bool {
+  @conditions.all(condition => condition.fits(feature))
+}
+
+// Returns whether the conditions on the zoom hold.
 pub fn Selector.allows(self, zoom: Zoom) -> Bool {
-  @conditions.all(condition => {
-    if condition is :zoom(comparison, level) { comparison.holds(zoom, level) } else { true }
-  })
+  @conditions.all(condition => condition.allows(zoom))
 }
 
 pub fn Selector.rank(self) -> Rank {

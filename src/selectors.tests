@@ -11,7 +11,7 @@ fn road(lanes: Attribute?) -> Feature {
 // Lists the comparisons that hold, in the order of their table.
 fn true_of(lanes: Attribute?, wanted: Attribute) -> Text {
   Comparison.all
-    .filter(each => Condition.attribute("lanes", :compare(each, wanted)).holds(road(lanes), 0))
+    .filter(each => Condition.attribute("lanes", :compare(each, wanted)).fits(road(lanes)))
     .map(each => each.symbol)
     .join(" ")
 }
@@ -36,10 +36,10 @@ test "text and booleans are equal or not" {
 }
 
 test "an attribute is present even if it's false" {
-  expect Condition.attribute("lanes", :present).holds(road(:boolean(false)), 0)
-  expect not Condition.attribute("lanes", :absent).holds(road(:boolean(false)), 0)
-  expect not Condition.attribute("lanes", :present).holds(road(none), 0)
-  expect Condition.attribute("lanes", :absent).holds(road(none), 0)
+  expect Condition.attribute("lanes", :present).fits(road(:boolean(false)))
+  expect not Condition.attribute("lanes", :absent).fits(road(:boolean(false)))
+  expect not Condition.attribute("lanes", :present).fits(road(none))
+  expect Condition.attribute("lanes", :absent).fits(road(none))
 }
 
 test "a list has the rank of its best selector that matches" {
