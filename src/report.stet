@@ -1,5 +1,4 @@
 // What the commands print.
-import scan
 import ./cascade
 import ./features { Feature }
 import ./overrides { Loss, Verdict }
@@ -29,29 +28,24 @@ pub fn findings(
   lists_unmatched: Bool,
 ) -> Findings {
   verdicts = overrides.judge(sheet, features)
-  lines = scan.LineIndex.new(file.text)
+  places = source.places(file.text, sheet.declarations.map(declaration => declaration.offset))
   var text = "", count = 0
   for index, declaration in sheet.declarations {
     word = declaration.property.word
     finding = match verdicts[index] {
       :overridden(loss) => {
-        winner_place = place(lines, sheet.declarations[loss.winner.declaration].offset)
+        winner_place = places[loss.winner.declaration]
         "overridden: {word} loses everywhere it matches\n  {example(loss, features, winner_place)}"
       }
       :unmatched if lists_unmatched => "unmatched: {word} matches no feature at any zoom"
       :unmatched | :needed(_) => continue
     }
 
-    text.add("{file.name}:{place(lines, declaration.offset)}: {finding}\n")
+    text.add("{file.name}:{places[index]}: {finding}\n")
     count += 1
   }
 
   Findings { text: text + summary(verdicts), count }
-}
-
-fn place(lines: scan.LineIndex, offset: Size) -> Text {
-  position = lines.position(offset)
-  "{position.line}:{position.column}"
 }
 
 fn example(loss: Loss, features: [Feature], winner_place: Str) -> Text {

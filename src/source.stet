@@ -26,6 +26,25 @@ pub fn value_error(offset: Size, take message: Text) -> Mistake {
   Mistake { kind: :bad_value, offset, message }
 }
 
+// Returns "line:column" for each offset. It goes through the text once, where looking each one up
+// would take quadratic time in a stylesheet that's all on one line.
+pub fn places(text: Str, offsets: [Size]) -> List<Text> {
+  require offsets.is_sorted()
+
+  var found = List<Text>(), line = 1, column = 1, previous: Size = 0
+  for offset in offsets {
+    step = scan.position(text[previous..offset], offset - previous)
+    column = if step.line == 1 { column + step.column - 1 } else { step.column }
+    line += step.line - 1
+    previous = offset
+    found.push("{line}:{column}")
+  }
+
+  found
+}
+
+expect places("aé b\n\ncd", [0, 1, 4, 7, 8]) == ["1:1", "1:2", "1:4", "3:1", "3:2"]
+
 // Returns the offset of the first byte that isn't valid UTF-8, if there is one.
 pub fn find_bad_byte(bytes: [u8]) -> Size? {
   var offset: Size = 0

@@ -1,0 +1,50 @@
+#!/bin/sh
+# Runs the built program, $PROGRAM, on large inputs. It runs in an empty folder.
+set -eu
+
+# Runs check, which has to find something, and compares its summary.
+expect_summary() {
+  code=0
+  timeout 60 "$PROGRAM" check "$1" "$2" > out || code=$?
+  if [ "$code" != 1 ] || [ "$(tail -n 1 out)" != "$3" ]; then
+    echo "check $1 $2: expected '$3', but got exit code $code and '$(tail -n 1 out)'"
+    exit 1
+  fi
+}
+
+# 100,000 features, and 5,020 declarations. Each layer's own width is overridden by its kinds'.
+awk 'BEGIN {
+  printf "["
+  for (i = 0; i < 100000; i++) {
+    printf "%s{\"id\": %d, \"layer\": \"l%d\", \"attributes\": {\"kind\": %d, \"size\": %d}}\n",
+      (i ? "," : ""), i, i % 20, int(i / 20) % 50, i
+  }
+  print "]"
+}' > features
+awk 'BEGIN {
+  for (layer = 0; layer < 20; layer++) {
+    print "#l" layer " { width: 1;"
+    for (kind = 0; kind < 50; kind++) {
+      print "[kind = " kind "] { width: linear(0: 0, 20: 10); color: red;"
+      print "  [zoom > 9] { color: blue; [size > 50000] { dash: 2; color: tan } } }"
+    }
+    print "}"
+  }
+}' > style
+expect_summary style features '5,020 declarations: 20 overridden, 0 unmatched'
+timeout 60 "$PROGRAM" resolve style features --zoom 10 > out
+[ "$(grep -c '^  width: 5$' out)" = 100000 ]
+[ "$(grep -c '^  dash: 2$' out)" = 49999 ]
+
+echo '[{"id": 1, "layer": "a"}]' > one
+
+# 200,000 declarations on one line.
+awk 'BEGIN { printf "#a{"; for (i = 0; i < 200000; i++) printf "width:1;"; print "}" }' > style
+expect_summary style one '200,000 declarations: 199,999 overridden, 0 unmatched'
+
+# Lists nested 10,000 deep, which would be 2^10,000 selectors if they were multiplied out.
+awk 'BEGIN {
+  for (i = 0; i < 10000; i++) print "#a, [zoom > 3] { width: 1;"
+  for (i = 0; i < 10000; i++) print "}"
+}' > style
+expect_summary style one '10,000 declarations: 9,999 overridden, 0 unmatched'
