@@ -17,3 +17,21 @@
    different at any zoom.
 5. **A mistake in my stylesheet is shown at its line and column,** whichever features and zoom I
    ask for. A stylesheet that loads never fails later.
+
+## Other rules
+- `resolve` prints features in the file's order, and properties in one fixed order, whatever the
+  order of the declarations. `check` lists declarations in the stylesheet's order.
+- The example that `check` gives is the first feature that the declaration matches, at the lowest
+  zoom. Other declarations may beat it elsewhere.
+- A declaration that loses to one with the same value is still overridden.
+- Lines and columns start at 1. A column counts characters, and a tab is one.
+- Names and text are case-sensitive, and are compared byte for byte. Colors aren't case-sensitive.
+- Numbers in selectors and attributes are compared exactly, so `1.0` equals `1`, and large ids stay
+  distinct. An attribute whose exponent doesn't fit in 32 bits is refused.
+- A feature with a member other than `id`, `layer` and `attributes` is refused, and so is an
+  attribute that's a list or an object. Ids needn't be unique.
+- An id or a layer is printed as a JSON string if it's empty, or has a space, a quote or a control
+  character.
+- A number is rounded to three places before its property's range is checked.
+- A declaration whose selectors allow no zoom at all has its types checked, but not its values.
+- Both files are UTF-8, and may begin with a byte-order mark.

@@ -73,6 +73,37 @@ test "check lists what's unmatched only if it's asked to" with scenarios {
   })
 }
 
+const town_style: [u8] = embed "../examples/town.style"
+const town_features: [u8] = embed "../examples/town.json"
+
+test "the examples in README.md" with scenarios {
+  resolved = `
+    M1 (road)
+      color: #ffa500
+      width: 2.856
+    "High Street" (road)
+      color: #888888
+      width: 2
+    Avon (river)
+      color: #689fc5
+      width: 3
+
+    `
+  checked = `
+    s:3:3: overridden: width loses everywhere it matches
+      for M1 (road) at zoom 0, the one at 4:17 has rank 1,0,1 against 1,0,0
+    9 declarations: 1 overridden, 1 unmatched
+
+    `
+
+  with_tool(() => {
+    write_file("s", town_style)
+    write_file("f", town_features)
+    expect run_command("resolve s f --zoom 12") == CommandResult { stdout: resolved }
+    expect run_command("check s f") == CommandResult { exit_code: 1, stdout: checked }
+  })
+}
+
 test "a mistake in the stylesheet is shown in its place" with scenarios {
   with_tool(() => {
     write_file("s", "\u{feff}#unused \{\n  width: red;\n}")
