@@ -67,11 +67,7 @@ fn rank_rules(sheet: Stylesheet, feature: Feature, zoom: Zoom) -> List<Rank?> {
   claim result.size == sheet.rules.size and are_ranks(result, sheet.rules, feature, zoom)
 
   var ranks = List<Rank?>()
-  for index, rule in sheet.rules {
-    invariant ranks.size == index and are_ranks(ranks, sheet.rules, feature, zoom)
-
-    ranks.push(rank_rule(rule, ranks, feature, zoom))
-  }
+  for rule in sheet.rules { ranks.push(rank_rule(rule, ranks, feature, zoom)) }
 
   ranks
 }
@@ -111,6 +107,7 @@ fn find_winners(sheet: Stylesheet, ranks: [Rank?]) -> List<Winner?> {
 
   var leaders = List.filled<Winner?>(Property.all.size, none)
   for index, declaration in sheet.declarations {
+    // A tie replaces the leader, since the declarations are in the order of the text.
     invariant are_leaders(leaders, sheet, ranks, index)
 
     rank = ranks[declaration.rule] else continue

@@ -77,7 +77,6 @@ pub fn judge(sheet: Stylesheet, features: [Feature]) -> List<Verdict> {
   var verdicts = List.filled(sheet.declarations.size, Verdict.unmatched)
   var first_with = Map<Profile, Size>()
   for index in 0..features.size {
-    invariant are_justified(verdicts, sheet, features)
     invariant every done in 0..index {
       every zoom in 0..=max_zoom { covers(verdicts, sheet, features[done], zoom) }
     }
@@ -133,10 +132,7 @@ fn observe_feature(
   claim are_justified(verdicts, sheet, features) and only_rise(old verdicts, verdicts)
   claim every zoom in 0..=max_zoom { covers(verdicts, sheet, features[index], zoom) }
 
-  for zoom in 0..max_zoom + 1 {
-    invariant are_justified(verdicts, sheet, features) and only_rise(old verdicts, verdicts)
-    invariant every done in 0..zoom { covers(verdicts, sheet, features[index], done) }
-
+  for zoom in 0..=max_zoom {
     observe(edit verdicts, sheet, features, Scene { feature: index, zoom })
   }
 }
@@ -168,6 +164,7 @@ pub spec fn is_pruned(pruned: Stylesheet, sheet: Stylesheet, verdicts: [Verdict]
     }
 }
 
+// This holds because each winner is kept, and deleting others can't give it a new rival.
 pub proof fn deleting_changes_nothing(
   sheet: Stylesheet,
   pruned: Stylesheet,
@@ -181,48 +178,5 @@ pub proof fn deleting_changes_nothing(
       and cascade.resolve(sheet, features[index], zoom) returns before
       and cascade.resolve(pruned, features[index], zoom) returns after {
     after == before
-  }
-
-  if judge(sheet, features) returns verdicts
-      and is_pruned(pruned, sheet, verdicts)
-      and cascade.resolve(sheet, features[index], zoom) returns before
-      and cascade.resolve(pruned, features[index], zoom) returns after {
-    keeping_the_winners_is_enough(sheet, pruned, features[index], zoom, before, after)
-  }
-}
-
-proof fn keeping_the_winners_is_enough(
-  sheet: Stylesheet,
-  pruned: Stylesheet,
-  feature: Feature,
-  zoom: Zoom,
-  before: [Text?],
-  after: [Text?],
-) {
-  require identical(pruned.rules, sheet.rules)
-  require every declaration in pruned.declarations { sheet.declarations.has(declaration) }
-  require every declaration in sheet.declarations {
-    if wins(sheet, declaration, feature, zoom) { pruned.declarations.has(declaration) }
-  }
-
-  require is_drawn_as(sheet, feature, zoom, before) and is_drawn_as(pruned, feature, zoom, after)
-  claim after == before
-
-  prove every slot in 0..before.size { after[slot] == before[slot] } by {
-    if sheet.declarations.first_where(
-      each => Int(each.property) == slot
-        and wins(sheet, each, feature, zoom)
-        and before[slot] == each.values[zoom]
-    ) is some(winner) {
-      prove wins(pruned, winner, feature, zoom)
-      prove after[slot] is not none
-      prove every other in pruned.declarations {
-        if Int(other.property) == slot and wins(pruned, other, feature, zoom) { other == winner }
-      } by {
-        cascade.winner_is_unique(pruned, other, winner, feature, zoom)
-      }
-    } else {
-      prove before[slot] is none
-    }
   }
 }

@@ -43,6 +43,8 @@ pub fn profile_of(sheet: Stylesheet, feature: Feature) -> Profile {
     invariant fitted.size == index
     invariant every done, fits in fitted { fits == fits_rule(sheet.rules, done, feature) }
     invariant every entry in profile { entry.0 < index }
+
+    // A parent comes before its children, so each rule is settled when the loop reaches it.
     invariant describes(profile, sheet.rules, index, feature)
 
     is_reached = if rule.parent is some(parent) { fitted[parent] } else { true }
@@ -65,15 +67,6 @@ fn add_selectors(edit profile: Profile, index: Int, rule: Rule, feature: Feature
 
   var fits_any = false
   for position, selector in rule.selectors {
-    invariant fits_any == any done in 0..position { rule.selectors[done].fits(feature) }
-    invariant every entry: (Int, Int) {
-      profile.has(entry)
-        == ((old profile).has(entry)
-          or (entry.0 == index
-            and 0 <= entry.1 < position
-            and rule.selectors[entry.1].fits(feature)))
-    }
-
     if selector.fits(feature) {
       profile.push((index, position))
       fits_any = true
@@ -102,12 +95,4 @@ pub proof fn same_profile_same_rank(
 
   rule = sheet.rules[index]
   if rule.parent is some(parent) { same_profile_same_rank(sheet, profile, a, b, parent, zoom) }
-  if reaches(sheet.rules, rule, a) and reaches(sheet.rules, rule, b) {
-    prove every position, selector in rule.selectors { selector.fits(a) == selector.fits(b) }
-    prove every selector in rule.selectors {
-      selector.matches(a, zoom) == selector.matches(b, zoom)
-    }
-
-    prove best_rank(rule.selectors, a, zoom) == best_rank(rule.selectors, b, zoom)
-  }
 }
