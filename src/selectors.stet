@@ -77,7 +77,33 @@ pub fn Rank.plus(self, other: Rank) -> Rank {
 // Conditions that must all hold. `*` has none.
 pub data Selector { conditions: List<Condition> }
 
+// The table of conditions in README.md, a row at a time. It shares no code with `matches`, apart
+// from `Number.compare`.
+pub spec fn is_met(condition: Condition, feature: Feature, zoom: Zoom) -> Bool {
+  match condition {
+    :layer(name) => feature.layer == name
+    :attribute(name, :present) => feature.attributes.has(name)
+    :attribute(name, :absent) => not feature.attributes.has(name)
+    :attribute(name, :compare(:equal, wanted)) => feature.attributes.get(name) == wanted
+    :attribute(name, :compare(:not_equal, wanted)) => feature.attributes.get(name) != wanted
+    :attribute(name, :compare(comparison, wanted)) => feature.attributes.get(name)
+        is some(:number(actual))
+      and wanted is :number(limit)
+      and is_written_true(actual.compare(limit), comparison.symbol, 0)
+    :zoom(comparison, level) => is_written_true(zoom, comparison.symbol, level)
+  }
+}
+
+// This goes by the symbol, so that it also checks the table of comparisons.
+spec fn is_written_true(left: Int, symbol: Str, right: Int) -> Bool {
+  (left < right and symbol is "<" | "<=" | "!=")
+    or (left == right and symbol is "=" | "<=" | ">=")
+    or (left > right and symbol is ">" | ">=" | "!=")
+}
+
 pub fn Selector.matches(self, feature: Feature, zoom: Zoom) -> Bool {
+  claim result == every condition in @conditions { is_met(condition, feature, zoom) }
+
   @fits(feature) and @allows(zoom)
 }
 
@@ -91,7 +117,23 @@ pub fn Selector.allows(self, zoom: Zoom) -> Bool {
   @conditions.all(condition => condition.allows(zoom))
 }
 
+// What one condition adds to a rank, as (layers, attributes, zooms).
+spec fn weight(condition: Condition) -> (Int, Int, Int) {
+  match condition {
+    :layer(_) => (1, 0, 0)
+    :attribute(_, _) => (0, 1, 0)
+    :zoom(_, _) => (0, 0, 1)
+  }
+}
+
 pub fn Selector.rank(self) -> Rank {
+  claim result.layers == @conditions.sum(condition => weight(condition).0)
+  claim result.attributes == @conditions.sum(condition => weight(condition).1)
+  claim result.zooms == @conditions.sum(condition => weight(condition).2)
+
+  // No condition is left out or counted twice, even if it's repeated.
+  claim result.layers + result.attributes + result.zooms == @conditions.size
+
   Rank {
     layers: @conditions.count(condition => condition is :layer(_)),
     attributes: @conditions.count(condition => condition is :attribute(_, _)),
@@ -125,4 +167,13 @@ pub proof fn layers_then_attributes_then_zooms(a: Rank, b: Rank) {
   claim if a.layers > b.layers { a > b }
   claim if a.layers == b.layers and a.attributes > b.attributes { a > b }
   claim if a.layers == b.layers and a.attributes == b.attributes { (a > b) == (a.zooms > b.zooms) }
+}
+
+// An author can always override a selector by adding conditions to it: that makes it outrank the
+// original, and match nothing new.
+pub proof fn narrowing_outranks(wide: Selector, narrow: Selector, feature: Feature, zoom: Zoom) {
+  require wide.conditions.is_prefix_of(narrow.conditions)
+  require wide.conditions.size < narrow.conditions.size
+  claim narrow.rank() > wide.rank()
+  claim if narrow.matches(feature, zoom) { wide.matches(feature, zoom) }
 }
