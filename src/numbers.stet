@@ -2,8 +2,14 @@
 // match through rounding.
 import json
 
-// Stands for sign × 0.digits × 10^exponent. The digits don't begin or end with 0.
-pub type Number { sign: Int, exponent: Int, digits: Text }
+// Stands for sign × 0.digits × 10^exponent. Each value has only one form, so `==` compares values.
+pub type Number { sign: Int, exponent: Int, digits: Digits }
+  where if digits.is_empty() { sign == 0 and exponent == 0 } else { sign is -1 | 1 }
+
+type Digits = Text
+  where it.bytes.all(byte => byte is '0'..='9')
+    and it.bytes.first() != '0'
+    and it.bytes.last() != '0'
 
 // Returns none unless the text is a JSON number whose exponent is within about two billion of 0.
 pub fn parse(text: Str) -> Number? {
@@ -22,8 +28,38 @@ pub fn parse(text: Str) -> Number? {
   }
 }
 
+// The digit that's worth 10^place, when the number is written out in full.
+spec fn digit_at(number: Number, place: Int) -> Int {
+  index = number.exponent - 1 - place
+  if 0 <= index < number.digits.size { Int(number.digits[index]) - '0' } else { 0 }
+}
+
+// `a` has the smaller digit at this place, and the same ones at all the places above it.
+spec fn is_decided_at(a: Number, b: Number, place: Int) -> Bool {
+  digit_at(a, place) < digit_at(b, place)
+    and every higher in place + 1..max(a.exponent, b.exponent) {
+      digit_at(a, higher) == digit_at(b, higher)
+    }
+}
+
+spec fn has_smaller_magnitude(a: Number, b: Number) -> Bool {
+  any place in b.exponent - b.digits.size..b.exponent { is_decided_at(a, b, place) }
+}
+
+// The order of numbers, as it's worked out by hand with their decimal points lined up.
+spec fn is_below(a: Number, b: Number) -> Bool {
+  a.sign < b.sign
+    or (a.sign == 1 and b.sign == 1 and has_smaller_magnitude(a, b))
+    or (a.sign == -1 and b.sign == -1 and has_smaller_magnitude(b, a))
+}
+
 // Returns -1, 0 or 1 if this number is less than, equal to or greater than the other.
 pub fn Number.compare(self, other: Number) -> Int {
+  claim result == if is_below(self, other) { -1 } else if is_below(other, self) { 1 } else { 0 }
+  claim (result == 0) == (self == other)
+
+  proof magnitudes_follow_digits(self, other)
+  proof magnitudes_follow_digits(other, self)
   if self == other { return 0 }
   if @sign != other.sign {
     return if @sign < other.sign { -1 } else { 1 }
@@ -31,4 +67,45 @@ pub fn Number.compare(self, other: Number) -> Int {
 
   is_nearer_zero = (@exponent, @digits[..]) < (other.exponent, other.digits[..])
   if is_nearer_zero == (@sign > 0) { -1 } else { 1 }
+}
+
+// How many bytes the two have in common at the start.
+spec fn shared_size(a: [u8], b: [u8]) -> Int {
+  decreases a.size
+  claim 0 <= result <= min(a.size, b.size) and every i in 0..result { a[i] == b[i] }
+  claim result == a.size or result == b.size or a[result] != b[result]
+  claim a.less(b) == (result < b.size and (result == a.size or a[result] < b[result]))
+
+  if a.size == 0 or b.size == 0 or a[0] != b[0] { 0 } else { 1 + shared_size(a[1..], b[1..]) }
+}
+
+proof fn magnitudes_follow_digits(a: Number, b: Number) {
+  claim if a.sign != 0 and b.sign != 0 {
+    has_smaller_magnitude(a, b)
+      == (a.exponent < b.exponent or (a.exponent == b.exponent and a.digits < b.digits))
+  }
+
+  if a.sign == 0 or b.sign == 0 { return }
+  if a.exponent != b.exponent {
+    // The first digit of the one with the higher exponent decides.
+    prove digit_at(a, a.exponent - 1) > 0 and digit_at(b, b.exponent - 1) > 0
+    prove if a.exponent < b.exponent { is_decided_at(a, b, b.exponent - 1) }
+    return
+  }
+
+  same = shared_size(a.digits, b.digits)
+  if not (a.digits < b.digits) {
+    prove every place in b.exponent - b.digits.size..b.exponent {
+      not is_decided_at(a, b, place)
+    } by {
+      prove if same < b.digits.size {
+        digit_at(a, a.exponent - 1 - same) > digit_at(b, a.exponent - 1 - same)
+      }
+    }
+  } else if same < a.digits.size {
+    prove is_decided_at(a, b, a.exponent - 1 - same)
+  } else if b.digits.bytes[same..].find_where(digit => digit != '0') is some(zeros) {
+    // `b` goes on after `a` ends, so its next digit other than 0 decides.
+    prove is_decided_at(a, b, a.exponent - 1 - same - zeros)
+  }
 }

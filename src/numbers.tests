@@ -13,3 +13,32 @@ test "numbers compare as the JSON library's do" {
 }
 
 expect parse(each("", "-", "01", "1.", "x", "1e3000000000", "1e99999999999999999999")) is none
+
+type Units = Int where -1200 <= it <= 1200
+type Shift = Int where -4 <= it <= 4
+type Padding = Int where 0 <= it <= 2
+
+// One of the ways to write units / 100: the point is moved by `shift`, and the exponent undoes
+// that.
+data Spelling { units: Units, shift: Shift, zeros: Padding, letter_is_upper: Bool }
+
+fn Spelling.text(self) -> Text {
+  places = 2 + @shift
+  scaled = @units.abs() * 10.pow(max(-places, 0))
+  unit = 10.pow(max(places, 0))
+  fraction = (if places > 0 { (scaled % unit).zero_pad(places) } else { "" }) + "0".repeat(@zeros)
+  sign = if @units < 0 { "-" } else { "" }
+  point = if fraction.is_empty() { "" } else { "." }
+  letter = if @letter_is_upper { "E" } else { "e" }
+  exponent: Text = if @shift == 0 { "" } else { "{letter}{@shift}" }
+  "{sign}{scaled / unit}{point}{fraction}{exponent}"
+}
+
+expect Spelling { units: -5, shift: 1, zeros: 2, letter_is_upper: true }.text() == "-0.00500E1"
+
+test "a number's value doesn't depend on how it's written" (a: Spelling, b: Spelling) {
+  for other in [b, Spelling { ..b, units: a.units }] {
+    right = parse(other.text()) else panic("not a number")
+    expect parse(a.text())?.compare(right) == (a.units - other.units).sign()
+  }
+}
