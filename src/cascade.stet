@@ -1,8 +1,8 @@
 // The cascade: which declaration sets each property of a feature at a zoom.
 import ./features { Feature }
 import ./properties { Property }
-import ./selectors { Rank, best_rank }
-import ./stylesheet { Declaration, Rule, Stylesheet }
+import ./selectors { Rank, best_rank, too_many_conditions }
+import ./stylesheet { Declaration, Rule, Stylesheet, allows_zoom }
 import ./zooms { Zoom }
 
 // A rule matches if one of its selectors does and its parent does. Its rank is then that of its
@@ -168,12 +168,31 @@ pub spec fn is_drawn_as(sheet: Stylesheet, feature: Feature, zoom: Zoom, values:
 // Returns the value of each property in `Property.all`, or none if no declaration of it matches.
 pub fn resolve(sheet: Stylesheet, feature: Feature, zoom: Zoom) -> List<Text?> {
   claim is_drawn_as(sheet, feature, zoom, result)
+  claim never panics except [too_many_conditions]
+  claim terminates
+
+  prove every index in 0..sheet.rules.size {
+    if rule_rank(sheet.rules, index, feature, zoom) is not none {
+      allows_zoom(sheet.rules, index, zoom)
+    }
+  } by {
+    matching_allows_zoom(sheet.rules, index, feature, zoom)
+  }
 
   run(sheet, feature, zoom).winners.map(found => {
     winner = try found
     sheet.declarations[winner.declaration].values[zoom]
       else panic("a declaration has a value at each zoom that its rule can match")
   })
+}
+
+proof fn matching_allows_zoom(rules: [Rule], index: Int, feature: Feature, zoom: Zoom) {
+  decreases index
+  claim if rule_rank(rules, index, feature, zoom) is not none { allows_zoom(rules, index, zoom) }
+
+  if rules.get(index)?.parent is some(parent) and parent < index {
+    matching_allows_zoom(rules, parent, feature, zoom)
+  }
 }
 
 pub proof fn winner_is_unique(

@@ -2,7 +2,7 @@
 import ./cascade { Winner, is_drawn_as, matches, wins }
 import ./features { Feature }
 import ./profiles { Profile, describes, profile_of }
-import ./selectors { Rank }
+import ./selectors { Rank, too_many_conditions }
 import ./stylesheet { Declaration, Stylesheet }
 import ./zooms { Zoom, max_zoom }
 
@@ -73,6 +73,8 @@ pub fn judge(sheet: Stylesheet, features: [Feature]) -> List<Verdict> {
   }
 
   claim are_justified(result, sheet, features)
+  claim never panics except [too_many_conditions]
+  claim terminates
 
   var verdicts = List.filled(sheet.declarations.size, Verdict.unmatched)
   var first_with = Map<Profile, Size>()

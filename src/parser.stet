@@ -4,8 +4,9 @@ import ./expression_parser { parse_expression }
 import ./expressions { Expression }
 import ./properties { Property }
 import ./selector_parser { parse_selectors }
+import ./selectors { Selector }
 import ./source { syntax_error, value_error }
-import ./stylesheet { Declaration, Rule, Stylesheet, ValueByZoom }
+import ./stylesheet { Declaration, Rule, Stylesheet, ValueByZoom, allows_zoom }
 import ./tokens { expected, name_bytes, next_offset, punctuation }
 import ./zooms { Zoom, max_zoom }
 
@@ -13,9 +14,16 @@ import ./zooms { Zoom, max_zoom }
 // allow.
 data OpenRule { index: Size, brace_offset: Size, zooms: List<Zoom> }
 
+spec fn knows_its_zooms(rule: OpenRule, rules: [Rule]) -> Bool {
+  rule.index < rules.size
+    and every zoom in 0..=max_zoom { rule.zooms.has(zoom) == allows_zoom(rules, rule.index, zoom) }
+}
+
 pub fn parse(text: Str) -> Stylesheet {
   var input = tokens.start(text), sheet = Stylesheet.new(), open = List<OpenRule>()
   while input.skip_to_token() is some(byte) {
+    invariant every rule in open { knows_its_zooms(rule, sheet.rules) }
+
     if open.is_empty() or byte is '*' | '#' | '[' {
       open.push(open_rule(edit input, edit sheet, open.last()))
     } else if input.eat("}") {
@@ -33,17 +41,39 @@ pub fn parse(text: Str) -> Stylesheet {
 }
 
 fn open_rule(edit input: Scanner, edit sheet: Stylesheet, parent: read OpenRule?) -> OpenRule {
+  proved require if parent is some(outer) { knows_its_zooms(outer, sheet.rules) }
+  claim if succeeds { knows_its_zooms(result, sheet.rules) }
+  claim every rule: OpenRule {
+    if knows_its_zooms(rule, old sheet.rules) { knows_its_zooms(rule, sheet.rules) }
+  }
+
   selectors = parse_selectors(edit input)
   brace_offset = next_offset(edit input)
   punctuation(edit input, "\{")
 
+  zooms = allowed_zooms(selectors, parent)
+  index = sheet.add_rule(Rule { parent: parent?.index, selectors })
+  OpenRule { index, brace_offset, zooms }
+}
+
+fn allowed_zooms(selectors: [Selector], parent: read OpenRule?) -> List<Zoom> {
+  claim every zoom in 0..=max_zoom { result.has(zoom) == is_allowed(selectors, parent, zoom) }
+
   var zooms = List<Zoom>()
-  for zoom in 0..=max_zoom {
-    is_inherited = parent?.zooms.has(zoom) else true
-    if is_inherited and selectors.any(selector => selector.allows(zoom)) { zooms.push(zoom) }
+  for zoom in 0..max_zoom + 1 {
+    invariant every each in 0..=max_zoom {
+      zooms.has(each) == (each < zoom and is_allowed(selectors, parent, each))
+    }
+
+    if is_allowed(selectors, parent, zoom) { zooms.push(zoom) }
   }
 
-  OpenRule { index: sheet.add_rule(Rule { parent: parent?.index, selectors }), brace_offset, zooms }
+  zooms
+}
+
+fn is_allowed(selectors: [Selector], parent: read OpenRule?, zoom: Zoom) -> Bool {
+  is_inherited = parent?.zooms.has(zoom) else true
+  is_inherited and selectors.any(selector => selector.allows(zoom))
 }
 
 fn parse_declaration(edit input: Scanner, rule: OpenRule) -> Declaration {
@@ -73,6 +103,10 @@ fn parse_declaration(edit input: Scanner, rule: OpenRule) -> Declaration {
 
 // Every value is worked out now, so that a mistake shows up whichever zoom is asked for.
 fn tabulate(expression: Expression, property: Property, zooms: [Zoom]) -> ValueByZoom {
+  claim if succeeds {
+    every zoom in zooms { result[zoom] is not none }
+  }
+
   var values = List.filled<Text?>(max_zoom + 1, none)
   for zoom in zooms {
     value = expression.evaluate(zoom)

@@ -68,11 +68,14 @@ pub Rank is Shown {
 
 pub fn Rank.plus(self, other: Rank) -> Rank {
   Rank {
-    layers: @layers + other.layers,
-    attributes: @attributes + other.attributes,
-    zooms: @zooms + other.zooms,
+    layers: @layers.checked_add(other.layers) else too_many_conditions(),
+    attributes: @attributes.checked_add(other.attributes) else too_many_conditions(),
+    zooms: @zooms.checked_add(other.zooms) else too_many_conditions(),
   }
 }
+
+// It takes 2^63 conditions to get here. They wouldn't fit in memory, but a proof can't see that.
+pub fn too_many_conditions() -> never { panic("a rank fits in an Int") }
 
 // Conditions that must all hold. `*` has none.
 pub data Selector { conditions: List<Condition> }
