@@ -6,7 +6,7 @@ import ./properties { Property }
 import ./selector_parser { parse_selectors }
 import ./selectors { Selector }
 import ./source { syntax_error, value_error }
-import ./stylesheet { Declaration, Rule, Stylesheet, ValueByZoom, allows_zoom }
+import ./stylesheet { Declaration, Rule, Stylesheet, ValueByZoom, allows_zoom, points_into }
 import ./tokens { expected, name_bytes, next_offset, punctuation }
 import ./zooms { Zoom, max_zoom }
 
@@ -20,9 +20,12 @@ spec fn knows_its_zooms(rule: OpenRule, rules: [Rule]) -> Bool {
 }
 
 pub fn parse(text: Str) -> Stylesheet {
+  claim if succeeds { points_into(result, text) }
+
   var input = tokens.start(text), sheet = Stylesheet.new(), open = List<OpenRule>()
   while input.skip_to_token() is some(byte) {
     invariant every rule in open { knows_its_zooms(rule, sheet.rules) }
+    invariant input.text == text and points_into(sheet, text)
 
     if open.is_empty() or byte is '*' | '#' | '[' {
       open.push(open_rule(edit input, edit sheet, open.last()))
@@ -77,17 +80,11 @@ fn is_allowed(selectors: [Selector], parent: read OpenRule?, zoom: Zoom) -> Bool
 }
 
 fn parse_declaration(edit input: Scanner, rule: OpenRule) -> Declaration {
-  offset = next_offset(edit input)
-  if not tokens.is_at_letter(edit input) {
-    fail expected(edit input, "a property, a selector or `}`")
+  claim if succeeds {
+    appears_at((old input).text, result.property.word, result.offset)
   }
 
-  word = input.eat_word(name_bytes)
-  property = Property.all.first_where(each => each.word == word) else {
-    known = Property.all.map(each => each.word).join(", ")
-    fail syntax_error(offset, "`{word}` isn't a property. The properties are {known}")
-  }
-
+  (offset, property) = parse_property(edit input)
   punctuation(edit input, ":")
   expression = parse_expression(edit input)
   if input.skip_to_token() != '}' { punctuation(edit input, ";") }
@@ -99,6 +96,27 @@ fn parse_declaration(edit input: Scanner, rule: OpenRule) -> Declaration {
     property,
     values: tabulate(expression, property, rule.zooms),
   }
+}
+
+// Returns where the property's name starts, and the property.
+fn parse_property(edit input: Scanner) -> (Size, Property) {
+  claim if succeeds { appears_at((old input).text, result.1.word, result.0) }
+
+  offset = next_offset(edit input)
+  if not tokens.is_at_letter(edit input) {
+    fail expected(edit input, "a property, a selector or `}`")
+  }
+
+  input.skip_while(name_bytes)
+  word = input.text[offset..input.offset()]
+  prove appears_at(input.text, word, offset)
+  property = Property.all.first_where(each => each.word == word) else {
+    known = Property.all.map(each => each.word).join(", ")
+    fail syntax_error(offset, "`{word}` isn't a property. The properties are {known}")
+  }
+
+  prove property.word == word
+  (offset, property)
 }
 
 // Every value is worked out now, so that a mistake shows up whichever zoom is asked for.

@@ -34,14 +34,14 @@ pub fn findings(
     word = declaration.property.word
     finding = match verdicts[index] {
       :overridden(loss) => {
-        winner_place = places[loss.winner.declaration]
+        winner_place = places[loss.winner.declaration].show()
         "overridden: {word} loses everywhere it matches\n  {example(loss, features, winner_place)}"
       }
       :unmatched if lists_unmatched => "unmatched: {word} matches no feature at any zoom"
       :unmatched | :needed(_) => continue
     }
 
-    text.add("{file.name}:{places[index]}: {finding}\n")
+    text.add("{file.name}:{places[index].show()}: {finding}\n")
     count += 1
   }
 

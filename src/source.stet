@@ -1,6 +1,5 @@
 // A stylesheet's text, the mistakes in it, and how they're shown to its author.
 import printf
-import scan
 import unicode
 
 pub data SourceFile { name: Text, text: Text }
@@ -26,24 +25,65 @@ pub fn value_error(offset: Size, take message: Text) -> Mistake {
   Mistake { kind: :bad_value, offset, message }
 }
 
-// Returns "line:column" for each offset. It goes through the text once, where looking each one up
-// would take quadratic time in a stylesheet that's all on one line.
-pub fn places(text: Str, offsets: [Size]) -> List<Text> {
-  require offsets.is_sorted()
+pub data Place { line: Int, column: Int }
 
-  var found = List<Text>(), line = 1, column = 1, previous: Size = 0
-  for offset in offsets {
-    step = scan.position(text[previous..offset], offset - previous)
-    column = if step.line == 1 { column + step.column - 1 } else { step.column }
-    line += step.line - 1
+pub fn Place.show(self) -> Text { "{@line}:{@column}" }
+
+// Lines start at 1, and each ends at a line feed.
+pub spec fn line_at(text: [u8], offset: Int) -> Int {
+  1 + text[..offset.clamp(0, text.size)].count(byte => byte == '\n')
+}
+
+// Columns start at 1, and count characters.
+pub spec fn column_at(text: [u8], offset: Int) -> Int {
+  before = text[..offset.clamp(0, text.size)]
+  1 + before[(before.find_last('\n') else -1) + 1..].char_count()
+}
+
+// Returns the place of each offset. It goes through the text once, where looking each one up would
+// take quadratic time in a stylesheet that's all on one line.
+pub fn places(text: Str, offsets: [Size]) -> List<Place> {
+  require offsets.is_sorted() and offsets.all(offset => offset <= text.size)
+  claim result.size == offsets.size
+  claim every index, place in result {
+    place.line == line_at(text, offsets[index]) and place.column == column_at(text, offsets[index])
+  }
+
+  var found = List<Place>(), place = Place { line: 1, column: 1 }, previous: Size = 0
+  for index, offset in offsets {
+    invariant previous == if index == 0 { 0 } else { offsets[index - 1] }
+    invariant place.line == line_at(text, previous) and place.column == column_at(text, previous)
+
+    for at in previous..offset {
+      invariant place.line == line_at(text, at) and place.column == column_at(text, at)
+
+      proof one_byte_on(text, at)
+      if text[at] == '\n' {
+        place = Place { line: place.line + 1, column: 1 }
+      } else if starts_character(text[at]) {
+        place.column += 1
+      }
+    }
+
     previous = offset
-    found.push("{line}:{column}")
+    found.push(place)
   }
 
   found
 }
 
-expect places("aé b\n\ncd", [0, 1, 4, 7, 8]) == ["1:1", "1:2", "1:4", "3:1", "3:2"]
+// In UTF-8, a character's other bytes are all 10xxxxxx.
+fn starts_character(byte: u8) -> Bool { (byte & 0xc0) != 0x80 }
+
+proof fn one_byte_on(text: [u8], at: Int) {
+  require 0 <= at < text.size
+  claim line_at(text, at + 1) == line_at(text, at) + Int(text[at] == '\n')
+  claim column_at(text, at + 1)
+    == if text[at] == '\n' { 1 } else { column_at(text, at) + Int(starts_character(text[at])) }
+}
+
+expect places("aé b\n\ncd", [0, 1, 4, 7, 8]).map(place => place.show())
+  == ["1:1", "1:2", "1:4", "3:1", "3:2"]
 
 // Returns the offset of the first byte that isn't valid UTF-8, if there is one.
 pub fn find_bad_byte(bytes: [u8]) -> Size? {
@@ -62,13 +102,14 @@ const context_bytes = 100
 
 // Returns three lines: the place and the message, the line of text, and a caret under the mistake.
 pub fn Mistake.show(self, file_name: Str, text: Str) -> Text {
-  position = scan.position(text, @offset)
+  claim appears_at(result, "{file_name}:{line_at(text, @offset)}:{column_at(text, @offset)}: ", 0)
+
+  place = places(text, [@offset])[0]
   line_start = (text[..@offset].find_last('\n') else -1) + 1
   before = printable(text[line_start..@offset].last_bytes(context_bytes))
   after = printable(text[@offset..].cut('\n').0.trim_end().first_bytes(context_bytes))
   indent = " ".repeat(unicode.display_width(before))
-  place = "{file_name}:{position.line}:{position.column}"
-  "{place}: {@kind.title}: {@message}\n  | {before}{after}\n  | {indent}^"
+  "{file_name}:{place.show()}: {@kind.title}: {@message}\n  | {before}{after}\n  | {indent}^"
 }
 
 fn printable(text: Str) -> Text { printf.replace_control_chars(text.replace("\t", "  ")) }

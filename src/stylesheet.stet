@@ -46,6 +46,13 @@ pub type Stylesheet {
     every earlier in 0..later { @declarations[earlier].offset < @declarations[later].offset }
   }
 
+// Each declaration's offset is where its property's name is in the text.
+pub spec fn points_into(sheet: Stylesheet, text: [u8]) -> Bool {
+  every declaration in sheet.declarations {
+    appears_at(text, declaration.property.word, declaration.offset)
+  }
+}
+
 pub fn Stylesheet.new() -> Stylesheet { Stylesheet {} }
 
 // Returns the new rule's index.
