@@ -78,8 +78,12 @@ fn run(command: Command) -> u8 {
     :check(stylesheet_file, features_file, options) => {
       (file, sheet) = load_stylesheet(stylesheet_file)
       findings = report.findings(file, sheet, load_features(features_file), options.unmatched)
-      io.with_stdout(add => add(findings.text))
-      if findings.count > 0 { exit_findings } else { 0 }
+      io.with_stdout(add => {
+        for entry in findings.entries { add(entry) }
+        add(findings.summary)
+      })
+
+      if findings.entries.is_empty() { 0 } else { exit_findings }
     }
   }
 }

@@ -1,15 +1,19 @@
 // What the commands print.
 import ./cascade
 import ./features { Feature }
-import ./overrides { Loss, Verdict }
+import ./overrides { Loss, Verdict, ever_matches, ever_wins }
 import ./properties { Property }
-import ./source { SourceFile }
-import ./stylesheet { Stylesheet }
+import ./selectors { too_many_conditions }
+import ./source { Place, SourceFile, column_at, line_at }
+import ./stylesheet { Declaration, Stylesheet, points_into }
 import ./values { quoted }
 import ./zooms { Zoom }
 
 // Returns a line that names the feature, and an indented one for each property that's set.
 pub fn drawing_properties(sheet: Stylesheet, feature: Feature, zoom: Zoom) -> Text {
+  claim never panics except [too_many_conditions]
+  claim terminates
+
   var lines = "{describe(feature)}\n"
   for slot, found in cascade.resolve(sheet, feature, zoom) {
     if found is some(value) { lines.add("  {Property.all[slot].word}: {value}\n") }
@@ -18,34 +22,118 @@ pub fn drawing_properties(sheet: Stylesheet, feature: Feature, zoom: Zoom) -> Te
   lines
 }
 
-pub data Findings { text: Text, count: Int }
+// Each entry is the lines about one declaration.
+pub data Findings { entries: List<Text>, summary: Text }
 
-// Lists the overridden declarations, and the unmatched ones if asked, and ends with a summary.
+// A declaration that wins anywhere is never listed.
+spec fn is_listed(
+  sheet: Stylesheet,
+  declaration: Declaration,
+  features: [Feature],
+  lists_unmatched: Bool,
+) -> Bool {
+  not ever_wins(sheet, declaration, features)
+    and (lists_unmatched or ever_matches(sheet, declaration, features))
+}
+
+// The first line of a declaration's entry.
+spec fn heading(file: SourceFile, declaration: Declaration, has_matched: Bool) -> [u8] {
+  line = line_at(file.text, declaration.offset)
+  column = column_at(file.text, declaration.offset)
+  word = declaration.property.word
+  if has_matched {
+    "{file.name}:{line}:{column}: overridden: {word} loses everywhere it matches\n"
+  } else {
+    "{file.name}:{line}:{column}: unmatched: {word} matches no feature at any zoom\n"
+  }
+}
+
+// There's one entry for each of `listed`, in order, and no other.
+spec fn are_entries(
+  entries: [Text],
+  listed: [Declaration],
+  file: SourceFile,
+  sheet: Stylesheet,
+  features: [Feature],
+) -> Bool {
+  entries.size == listed.size and every index, declaration in listed {
+    heading(file, declaration, ever_matches(sheet, declaration, features))
+      .is_prefix_of(entries[index])
+  }
+}
+
+// Lists the overridden declarations, and the unmatched ones if asked.
 pub fn findings(
   file: SourceFile,
   sheet: Stylesheet,
   features: [Feature],
   lists_unmatched: Bool,
 ) -> Findings {
+  proved require points_into(sheet, file.text)
+  claim are_entries(
+    result.entries,
+    sheet.declarations.filter(each => is_listed(sheet, each, features, lists_unmatched)),
+    file,
+    sheet,
+    features,
+  )
+  claim never panics except [too_many_conditions]
+  claim terminates
+
   verdicts = overrides.judge(sheet, features)
   places = source.places(file.text, sheet.declarations.map(declaration => declaration.offset))
-  var text = "", count = 0
+  var entries = List<Text>()
   for index, declaration in sheet.declarations {
-    word = declaration.property.word
-    finding = match verdicts[index] {
-      :overridden(loss) => {
-        winner_place = places[loss.winner.declaration].show()
-        "overridden: {word} loses everywhere it matches\n  {example(loss, features, winner_place)}"
-      }
-      :unmatched if lists_unmatched => "unmatched: {word} matches no feature at any zoom"
-      :unmatched | :needed(_) => continue
-    }
+    invariant are_entries(
+      entries,
+      sheet.declarations[..index].filter(each => is_listed(sheet, each, features, lists_unmatched)),
+      file,
+      sheet,
+      features,
+    )
 
-    text.add("{file.name}:{places[index].show()}: {finding}\n")
-    count += 1
+    match verdicts[index] {
+      :overridden(loss) => {
+        reason = example(loss, features, places[loss.winner.declaration].show())
+        entries.push(overridden_entry(file.name, places[index], declaration.property, reason))
+      }
+      :unmatched if lists_unmatched =>
+        entries.push(unmatched_entry(file.name, places[index], declaration.property))
+      :unmatched | :needed(_) => {}
+    }
   }
 
-  Findings { text: text + summary(verdicts), count }
+  Findings { entries, summary: summary(verdicts) }
+}
+
+// The harm that the list must never do: whichever of its declarations the user deletes, every
+// feature is drawn as before.
+pub proof fn listed_ones_can_be_deleted(
+  sheet: Stylesheet,
+  pruned: Stylesheet,
+  features: [Feature],
+  lists_unmatched: Bool,
+  feature: Feature,
+  zoom: Zoom,
+) {
+  require features.any(each => identical(each, feature)) and identical(pruned.rules, sheet.rules)
+  require every declaration in pruned.declarations { sheet.declarations.has(declaration) }
+  require every declaration in sheet.declarations {
+    pruned.declarations.has(declaration) or is_listed(sheet, declaration, features, lists_unmatched)
+  }
+
+  claim if cascade.resolve(sheet, feature, zoom) returns before
+      and cascade.resolve(pruned, feature, zoom) returns after {
+    after == before
+  }
+}
+
+fn overridden_entry(file_name: Str, place: Place, property: Property, reason: Str) -> Text {
+  "{file_name}:{place.show()}: overridden: {property.word} loses everywhere it matches\n  {reason}\n"
+}
+
+fn unmatched_entry(file_name: Str, place: Place, property: Property) -> Text {
+  "{file_name}:{place.show()}: unmatched: {property.word} matches no feature at any zoom\n"
 }
 
 fn example(loss: Loss, features: [Feature], winner_place: Str) -> Text {

@@ -164,7 +164,7 @@ fn really_found(style: Str, things: [Thing]) -> List<(Int, Text)> {
   file = SourceFile { name: "s", text: style }
   report = findings(file, parser.parse(style), read_things(things), lists_unmatched: true)
   var found = List<(Int, Text)>()
-  for line in report.text.lines() {
+  for line in report.entries.join("").lines() {
     if line.split(':').list() is ["s", number, "1", verdict, _] {
       found.push((number.to_int() else panic("not a line number"), verdict.trim()))
     }
