@@ -11,12 +11,14 @@ pub type Form =
   | literal(Value)
   | zoom
   | negate(Expression)
-  | arithmetic(Expression, List<Operation>)
+  | arithmetic(Expression, Operations)
   | compare(Expression, Comparison, Expression)
   | call(Function, List<Expression>)
   | curve(Curve, Stops)
 
 pub data Operation { offset: Size, operator: Operator, operand: Expression }
+
+pub type Operations = List<Operation> where it.size > 0
 
 pub table Operator | symbol: Str {
   add              | "+"
@@ -43,8 +45,46 @@ pub data Stop { zoom: Zoom, value: Expression }
 pub type Stops = List<Stop>
   where it.size > 0 and every i in 1..it.size { it[i - 1].zoom < it[i].zoom }
 
+// The typing rules. An expression has no type if any part of it breaks one.
+pub spec fn type_of(expression: Expression) -> Type? {
+  match expression.form {
+    :literal(value) => value.type_of()
+    :zoom => :number
+    :negate(operand) => if type_of(operand) == :number { :number } else { none }
+    :arithmetic(first, operations) => {
+      are_numbers = type_of(first) == :number
+        and every each in operations { type_of(each.operand) == :number }
+      if are_numbers { :number } else { none }
+    }
+    :compare(left, _, right) => if type_of(left) == :number and type_of(right) == :number {
+      :boolean
+    } else {
+      none
+    }
+    :call(function, arguments) => type_of_call(function, arguments.map(each => type_of(each)))
+    :curve(curve, stops) => {
+      first = try type_of(stops[0].value)
+      are_alike = every stop in stops { type_of(stop.value) == first }
+      if are_alike and (curve is :step or first is :number | :color) { first } else { none }
+    }
+  }
+}
+
+spec fn type_of_call(function: Function, arguments: [Type?]) -> Type? {
+  match (function, arguments) {
+    (:choose, [some(:boolean), a, b]) if a == b => a
+    (:min | :max | :power, [some(:number), some(:number)]) => :number
+    (:round, [some(:number)]) => :number
+    (:mix, [a, b, some(:number)]) if a == b and a is some(:number | :color) => a
+    else => none
+  }
+}
+
 // Fails unless the expression and all its parts are well typed. `user` is what needs the value.
 pub fn Expression.check_type(self, wanted: Type, user: Str) fails source.Mistake {
+  claim succeeds == (type_of(self) == wanted)
+  claim never panics except ["deep recursion"]
+
   found = @infer_type()
   if found != wanted {
     fail type_error(@offset, "{user} needs {wanted.noun}, but this is {found.noun}")
@@ -52,6 +92,8 @@ pub fn Expression.check_type(self, wanted: Type, user: Str) fails source.Mistake
 }
 
 fn Expression.infer_type(self) -> Type {
+  claim if succeeds { type_of(self) == result } else { type_of(self) is none }
+
   match @form {
     :literal(value) => value.type_of()
     :zoom => :number
@@ -86,6 +128,9 @@ fn Expression.infer_type(self) -> Type {
 }
 
 fn call_type(function: Function, arguments: [Expression], offset: Size) -> Type {
+  spec found = type_of_call(function, arguments.map(each => type_of(each)))
+  claim if succeeds { found == result } else { found is none }
+
   name = "`{function.word}`"
   if arguments.size != function.argument_count {
     wanted = function.argument_count.with_noun("argument", "arguments")
@@ -113,6 +158,9 @@ fn call_type(function: Function, arguments: [Expression], offset: Size) -> Type 
 }
 
 fn Expression.blendable_type(self, user: Str) -> Type {
+  claim succeeds == (type_of(self) is some(:number | :color))
+  claim if succeeds { type_of(self) == result }
+
   found = @infer_type()
   if found is not :number | :color {
     fail type_error(@offset, "{user} needs a number or a color, but this is {found.noun}")
@@ -121,8 +169,11 @@ fn Expression.blendable_type(self, user: Str) -> Type {
   found
 }
 
-// The expression has to have passed `check_type`.
 pub fn Expression.evaluate(self, zoom: Zoom) -> Value {
+  proved require type_of(self) is not none
+  claim if succeeds { result.type_of() == type_of(self) }
+  claim never panics except [share_of, "deep recursion"]
+
   match @form {
     :literal(value) => value
     :zoom => :number(F64(zoom))
@@ -144,11 +195,16 @@ pub fn Expression.evaluate(self, zoom: Zoom) -> Value {
 
 // A curve is flat before its first stop and after its last.
 fn follow_curve(curve: Curve, stops: Stops, offset: Size, zoom: Zoom) -> Value {
+  spec common = type_of(stops[0].value)
+  proved require common is not none and every stop in stops { type_of(stop.value) == common }
+  proved require curve is :step or common is some(:number | :color)
+  claim if succeeds { result.type_of() == common }
+
   index = stops.find_last_where(stop => stop.zoom <= zoom) else return stops[0].value.evaluate(zoom)
   from = stops[index]
   if curve is :smooth(base) and from.zoom < zoom and stops.get(index + 1) is some(to) {
     whole = finite(growth(base, to.zoom - from.zoom), offset, zoom)
-    share = growth(base, zoom - from.zoom) / whole
+    share = share_of(growth(base, zoom - from.zoom), whole)
     return values.blend(from.value.evaluate(zoom), to.value.evaluate(zoom), share)
   }
 
@@ -163,7 +219,18 @@ fn growth(base: F64, levels: Int) -> F64 {
   total
 }
 
+// The prover can't follow `powi`, so this is the one fact about evaluation that's left to tests.
+pub fn share_of(part: F64, whole: F64) -> F64 {
+  share = part / whole
+  if not (0.0 <= share <= 1.0) { panic("growth over fewer levels is no larger") }
+  share
+}
+
 fn call(function: Function, arguments: [Expression], offset: Size, zoom: Zoom) -> Value {
+  spec expected = type_of_call(function, arguments.map(each => type_of(each)))
+  proved require expected is not none
+  claim if succeeds { result.type_of() == expected }
+
   match function {
     // Only the chosen branch is evaluated, so a condition can guard a division.
     :choose => {
@@ -192,11 +259,15 @@ fn call(function: Function, arguments: [Expression], offset: Size, zoom: Zoom) -
 }
 
 fn Expression.number(self, zoom: Zoom) -> F64 {
+  proved require type_of(self) == :number
+
   :number(number) = @evaluate(zoom) else panic("the types were checked")
   number
 }
 
 fn Operation.apply(self, left: F64, zoom: Zoom) -> F64 {
+  proved require type_of(@operand) == :number
+
   right = @operand.number(zoom)
   if @operator is :divide and right == 0.0 {
     fail value_error(@offset, "this divides by zero at zoom {zoom}")

@@ -135,3 +135,31 @@ test "mistakes in curves" {
   expect at(1, "exponential(1{"0".repeat(20)}, 0: 1, 22: 2)")
     .ends_with("value error: this has no finite value at zoom 1")
 }
+
+// This is what `share_of` takes for granted, with the bases where floats are likeliest to break it.
+test "any base gives a value between the stops, unless its growth is too large" {
+  base = each(
+    F64.from_bits(1),
+    1e-300,
+    1e-17,
+    0.5,
+    1.0 - 1e-16,
+    1.0,
+    1.0 + 3e-16,
+    3.0,
+    4e14,
+    1e154,
+    F64.max_value(),
+  )
+  for levels in 2..=22 {
+    text = "exponential({base.without_exponent()}, 0: 1, {levels}: 2)"
+    overflows = F64(levels - 1) * base.log10() > 309.0  // The largest float is about 1.8e308.
+    for zoom in 1..levels {
+      if overflows {
+        expect at(zoom, text) == "{text} <- value error: this has no finite value at zoom {zoom}"
+      } else {
+        expect at(zoom, text).to_float() is some(value) and 1.0 <= value <= 2.0
+      }
+    }
+  }
+}

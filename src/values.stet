@@ -24,6 +24,8 @@ pub fn Value.type_of(self) -> Type {
 // Returns the value that's `share` of the way between two numbers or two colors.
 pub fn blend(from: Value, to: Value, share: F64) -> Value {
   require 0.0 <= share <= 1.0
+  proved require from.type_of() == to.type_of() and from.type_of() is :number | :color
+  claim result.type_of() == from.type_of()
 
   if from is :number(a) and to is :number(b) { return :number(between(a, b, share)) }
   (:color(a), :color(b)) = (from, to) else panic("only numbers and colors are blended")
@@ -42,7 +44,13 @@ fn between(a: F64, b: F64, share: F64) -> F64 {
 
 // A half rounds up, even if floating point has left it a hair below.
 fn blend_channel(a: u8, b: u8, share: F64) -> u8 {
+  require 0.0 <= share <= 1.0
+  claim never panics
+
+  prove 0.0 <= between(F64(a), F64(b), share) <= 255.0
+  prove -0.1 <= between(F64(a), F64(b), share).round_to(9) <= 255.1
   level = between(F64(a), F64(b), share).round_to(9).round()
+  prove 0.0 <= level <= 255.0
   u8(level.to_int(0, 255) else panic("a blend is between its ends"))
 }
 
