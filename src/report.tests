@@ -1,6 +1,8 @@
 // Compares both reports with a slow model that's written from README.md. The model multiplies
 // nested selectors out, and calls none of the program's code.
+import random
 import ./features { parse }
+import ./layouts { Layout, lay_out }
 import ./parser
 
 table Layer | text: Str {
@@ -28,15 +30,15 @@ data Pick { layer: Layer, filters: [Filter; 2] }
 type Setting = width | dash
 type Kind = main | side
 type Lanes = Int where 1 <= it <= 4
-data Thing { is_road: Bool, kind: Kind?, lanes: Lanes? }
+data Thing { id: u8, is_road: Bool, kind: Kind?, lanes: Lanes? }
 
-// Each step is one line of the stylesheet.
+// Each step is one piece of the stylesheet.
 type Step = open(Pick, Pick?) | close | set(Setting) | set_both
 
-// A chain has one selector from each enclosing rule. The value is 100 * line + zoom.
-data Written { line: Int, setting: Setting, chains: List<List<Pick>> }
+// A chain has one selector from each enclosing rule. The value is 100 * piece + zoom.
+data Written { piece: Int, setting: Setting, chains: List<List<Pick>> }
 
-data Model { lines: List<Text>, written: List<Written> }
+data Model { pieces: List<Text>, written: List<Written> }
 
 fn Pick.text(self) -> Text {
   joined = "{@layer.text}{@filters[0].text}{@filters[1].text}"
@@ -60,26 +62,32 @@ fn Pick.fits(self, thing: Thing, zoom: Int) -> Bool {
     })
 }
 
+fn Thing.layer(self) -> Str {
+  if @is_road { "road" } else { "river" }
+}
+
+fn Thing.name(self) -> Text { "{@id} ({@layer()})" }
+
 fn Thing.json(self) -> Text {
-  layer = if @is_road { "road" } else { "river" }
   kind = @kind.map(kind => "\"{kind.name}\"") else "null"
   lanes = @lanes.map(lanes => "{lanes}") else "null"
-  `{"id": "x", "layer": "` + layer + `", "attributes": {"kind": ` + "{kind}, \"lanes\": {lanes}}}"
+  attributes = "\{\"kind\": {kind}, \"lanes\": {lanes}}"
+  "\{\"id\": {@id}, \"layer\": \"{@layer()}\", \"attributes\": {attributes}}"
 }
 
 fn build(steps: [Step]) -> Model {
-  var model = Model { lines: ["* \{"], written: [] }
+  var model = Model { pieces: ["* \{"], written: [] }
   var open: List<List<List<Pick>>> = [[[]]]
   for step in steps {
     chains = copy open[open.size - 1]
     match step {
       :open(first, second) => if open.size < 5 {
         picks: List<Pick> = if second is some(other) { [first, other] } else { [first] }
-        model.lines.push(picks.map(pick => pick.text()).join(", ") + " \{")
+        model.pieces.push(picks.map(pick => pick.text()).join(", ") + " \{")
         open.push(chains.flat_map(chain => picks.map(pick => chain + [pick])))
       }
       :close => if open.size > 1 {
-        model.lines.push("}")
+        model.pieces.push("}")
         _ = open.pop()
       }
       :set(setting) => model.set(setting, chains)
@@ -87,17 +95,17 @@ fn build(steps: [Step]) -> Model {
     }
   }
 
-  model.lines.push("}".repeat(open.size))
+  model.pieces.push("}".repeat(open.size))
   model
 }
 
 fn Model.set(edit self, setting: Setting, take chains: List<List<Pick>>) {
-  line = @lines.size + 1
-  @lines.push("{setting.name}: {line}00 + zoom;")
-  @written.push(Written { line, setting, chains })
+  piece = @pieces.size
+  @pieces.push("{setting.name}: {piece}00 + zoom;")
+  @written.push(Written { piece, setting, chains })
 }
 
-// Returns (layers, attributes, zooms, line) for each chain that matches, lowest first.
+// Returns (layers, attributes, zooms, piece) for each chain that matches, lowest first.
 fn Model.entries(self, setting: Setting, thing: Thing, zoom: Int) -> List<(Int, Int, Int, Int)> {
   var entries = List<(Int, Int, Int, Int)>()
   for each in @written {
@@ -106,7 +114,7 @@ fn Model.entries(self, setting: Setting, thing: Thing, zoom: Int) -> List<(Int, 
       filters = chain.flat_map(pick => pick.filters.filter(filter => filter is not :nothing))
       layers = chain.count(pick => pick.layer is not :anything)
       zooms = filters.count(filter => filter.is_on_zoom)
-      entries.push((layers, filters.size - zooms, zooms, each.line))
+      entries.push((layers, filters.size - zooms, zooms, each.piece))
     }
   }
 
@@ -117,7 +125,7 @@ fn Model.drawn(self, things: [Thing]) -> Text {
   var text = ""
   for thing in things {
     for zoom in 0..=22 {
-      text.add(if thing.is_road { "x (road)\n" } else { "x (river)\n" })
+      text.add("{thing.name()}\n")
       for setting in Setting.all {
         winner = @entries(setting, thing, zoom).last() else continue
         text.add("  {setting.name}: {winner.3 * 100 + zoom}\n")
@@ -128,21 +136,66 @@ fn Model.drawn(self, things: [Thing]) -> Text {
   text
 }
 
-fn Model.findings(self, things: [Thing]) -> List<(Int, Text)> {
-  var matched = Set<Int>(), won = Set<Int>()
+fn Model.laid_out(self, seed: u64) -> Layout {
+  var rng = random.new(seed)
+  lay_out(edit rng, @pieces)
+}
+
+type Fate = wins | loses(example: Text)
+
+// Returns the fate of each declaration that matches somewhere, by its piece.
+fn Model.fates(self, things: [Thing], places: [Text]) -> Map<Int, Fate> {
+  var fates = Map<Int, Fate>()
   for thing in things {
     for zoom in 0..=22 {
       for setting in Setting.all {
         entries = @entries(setting, thing, zoom)
-        matched.extend(entries.map(entry => entry.3))
-        if entries.last() is some(winner) { _ = won.add(winner.3) }
+        best = entries.last() else continue
+        fates[best.3] = :wins
+        for own in reverse entries {
+          if fates.has(own.3) { continue }
+          winner = "the one at {places[best.3]} {reason(best, own)}"
+          fates[own.3] = :loses("for {thing.name()} at zoom {zoom}, {winner}")
+        }
       }
     }
   }
 
-  @written
-    .filter(each => not won.has(each.line))
-    .map(each => (each.line, Text(if matched.has(each.line) { "overridden" } else { "unmatched" })))
+  fates
+}
+
+fn reason(winner: (Int, Int, Int, Int), loser: (Int, Int, Int, Int)) -> Text {
+  (high, low) = ("{winner.0},{winner.1},{winner.2}", "{loser.0},{loser.1},{loser.2}")
+  if high == low {
+    "comes later with the same rank, {low}"
+  } else {
+    "has rank {high} against {low}"
+  }
+}
+
+// Returns all that `check` should print.
+fn Model.report(self, things: [Thing], places: [Text], lists_unmatched: Bool) -> Text {
+  fates = @fates(things, places)
+  var text = "", overridden = 0, unmatched = 0
+  for each in @written {
+    (place, word) = (places[each.piece], each.setting.name)
+    match fates.get(each.piece) {
+      some(:wins) => {}
+      none => {
+        unmatched += 1
+        if lists_unmatched {
+          text.add("s:{place}: unmatched: {word} matches no feature at any zoom\n")
+        }
+      }
+      some(:loses(example)) => {
+        overridden += 1
+        text.add("s:{place}: overridden: {word} loses everywhere it matches\n  {example}\n")
+      }
+    }
+  }
+
+  noun = if @written.size == 1 { "declaration" } else { "declarations" }
+  "{text}{@written.size} {noun}: {overridden} overridden, {unmatched} unmatched\n"
 }
 
 fn read_things(things: [Thing]) -> List<Feature> {
@@ -159,39 +212,53 @@ fn really_drawn(style: Str, things: [Thing]) -> Text {
   text
 }
 
-// Reads the line numbers and verdicts back from the printed report.
-fn really_found(style: Str, things: [Thing]) -> List<(Int, Text)> {
+fn really_found(style: Str, things: [Thing], lists_unmatched: Bool) -> Findings {
   file = SourceFile { name: "s", text: style }
-  report = findings(file, parser.parse(style), read_things(things), lists_unmatched: true)
-  var found = List<(Int, Text)>()
-  for line in report.entries.join("").lines() {
-    if line.split(':').list() is ["s", number, "1", verdict, _] {
-      found.push((number.to_int() else panic("not a line number"), verdict.trim()))
-    }
+  findings(file, parser.parse(style), read_things(things), lists_unmatched)
+}
+
+// Does what a user would: goes to each entry's line and column, and deletes up to the semicolon.
+fn delete_listed(style: Str, entries: [Text]) -> Text {
+  var lines = style.split('\n').map(line => line.char_list())
+  for entry in reverse entries {
+    ["s", line, column, ..] = entry.split(':').list() else panic("not an entry")
+    (some(row), some(start)) = (line.to_int(), column.to_int()) else panic("not a place")
+    edit chars = lines[row - 1]
+    length = chars[start - 1..].find(';') else panic("not a declaration")
+    chars.remove_range(start - 1, start + length)
   }
 
-  found
+  lines.map(chars => chars.map(char => "{char}").join("")).join("\n")
 }
 
-test "resolve agrees with the model at every zoom" (steps: List<Step>, things: [Thing; 3]) {
-  model = build(steps)
-  expect really_drawn(model.lines.join("\n"), things) == model.drawn(things)
-}
-
-test "check agrees with the model" (steps: List<Step>, things: List<Thing>) {
-  model = build(steps)
-  expect really_found(model.lines.join("\n"), things) == model.findings(things)
-}
-
-test "deleting the reported lines changes nothing, and leaves nothing to report" (
+test "resolve agrees with the model at every zoom" (
   steps: List<Step>,
   things: [Thing; 3],
+  seed: u64,
 ) {
-  var lines = build(steps).lines
-  before = lines.join("\n")
-  for (line, _) in really_found(before, things) { lines[line - 1] = "" }
-  after = lines.join("\n")
+  model = build(steps)
+  expect really_drawn(model.laid_out(seed).text, things) == model.drawn(things)
+}
 
-  expect really_drawn(after, things) == really_drawn(before, things)
-  expect really_found(after, things).is_empty()
+test "check agrees with the model" (steps: List<Step>, things: List<Thing>, seed: u64) {
+  model = build(steps)
+  layout = model.laid_out(seed)
+  for lists_unmatched in [false, true] {
+    found = really_found(layout.text, things, lists_unmatched)
+    expect found.entries.join("") + found.summary
+      == model.report(things, layout.places, lists_unmatched)
+  }
+}
+
+test "deleting what's at the reported places changes nothing, and leaves nothing to report" (
+  steps: List<Step>,
+  things: [Thing; 3],
+  seed: u64,
+) {
+  before = build(steps).laid_out(seed).text
+  for lists_unmatched in [false, true] {
+    after = delete_listed(before, really_found(before, things, lists_unmatched).entries)
+    expect really_drawn(after, things) == really_drawn(before, things)
+    expect really_found(after, things, lists_unmatched).entries.is_empty()
+  }
 }
