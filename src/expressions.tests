@@ -1,4 +1,7 @@
+import random
 import ./expression_parser { parse_expression }
+import ./layouts { lay_out }
+import ./terms { Known, Sort, Writer }
 import ./tokens
 
 // Returns the value as it's printed, or else the mistake, after the text that's left from its
@@ -161,5 +164,64 @@ test "any base gives a value between the stops, unless its growth is too large" 
         expect at(zoom, text).to_float() is some(value) and 1.0 <= value <= 2.0
       }
     }
+  }
+}
+
+type Outcome = value(Known) | mistake(title: Text, offset: Size)
+
+fn outcome_of(text: Str, sort: Sort, zoom: Zoom) -> Outcome {
+  var input = tokens.start(text)
+  value = {
+    expression = parse_expression(edit input)
+    if input.skip_to_token() is not none { fail tokens.expected(edit input, "the end") }
+    expression.check_type(Type.all[Int(sort)], "the test")
+    expression.evaluate(zoom)
+  } catch e {
+    return :mistake(e.kind.title, e.offset)
+  }
+
+  :value(match value {
+    :number(number) => :number(number)
+    :color(c) => :color([c.red(), c.green(), c.blue(), c.alpha()])
+    :text(words) => :text(words)
+    :boolean(truth) => :truth(truth)
+  })
+}
+
+test "a drawn expression has the model's value, or its first mistake, at every zoom" (
+  seed: u64,
+  has_slips: Bool,
+) {
+  var writer = Writer { rng: random.new(seed), slips: if has_slips { 0.1 } else { 0.0 } }
+  sort = writer.pick([Sort.number, :number, :color, :text, :truth])
+  term = writer.term(sort, writer.rng.between(1, 4))
+  layout = lay_out(edit writer.rng, writer.tokens)
+  for zoom in 0..=22 {
+    expected: Outcome = {
+      _ = term.must_be([sort])
+      :value(term.value(zoom))
+    } catch flaw {
+      :mistake(flaw.title, layout.offsets[flaw.token])
+    }
+
+    // The text is here to be shown if the test fails.
+    expect (layout.text, outcome_of(layout.text, sort, zoom)) == (layout.text, expected)
+  }
+}
+
+// The model of drawn expressions adds a curve up just as the program does, so this checks how.
+test "an exponential curve agrees with its closed form" (tenths: u8, from: Zoom, to: Zoom) {
+  base = F64(Int(tenths) + 1) / 10.0
+  for zoom in from + 1..to {
+    (done, levels) = (F64(zoom - from), F64(to - from))
+    share = if base == 1.0 {
+      done / levels
+    } else {
+      (base.pow(done) - 1.0) / (base.pow(levels) - 1.0)
+    }
+
+    expect outcome_of("exponential({base}, {from}: 700, {to}: -300)", :number, zoom)
+        is :value(:number(found))
+      and (found - (700.0 - 1000.0 * share)).abs() < 1e-9
   }
 }
