@@ -25,17 +25,26 @@ pub fn one_of<T: Copy>(edit rng: Rng, items: [T]) -> T { items[rng.below(items.s
 
 pub fn lay_out(edit rng: Rng, pieces: [Text]) -> Layout {
   var layout = Layout { text: "", offsets: [], places: [] }, line = 1, column = 1
+  var is_in_comment = false
   for piece in pieces + [""] {
     may_touch = layout.text.is_empty()
       or piece.is_empty()
       or stands_alone.has(layout.text[layout.text.size - 1])
       or stands_alone.has(piece[0])
-    gap: Text = if may_touch and rng.chance(0.4) { "" } else { one_of(edit rng, gaps) }
+
+    // A comment in a gap would close one that a piece had left open.
+    gap: Text = if is_in_comment or (may_touch and rng.chance(0.4)) {
+      ""
+    } else {
+      one_of(edit rng, gaps)
+    }
+
     advance(edit line, edit column, gap)
     layout.offsets.push(layout.text.size + gap.size)
     layout.places.push("{line}:{column}")
     advance(edit line, edit column, piece)
     layout.text.add(gap + piece)
+    if piece.starts_with("/*") { is_in_comment = true }
   }
 
   layout
