@@ -74,14 +74,18 @@ pub fn Value.show(self) -> Text {
 pub fn quoted(text: Str) -> Text {
   var escaped = ""
   for char in json.quote(text).chars {
-    if char.is_unsafe_to_print() {
-      escaped.add("\\u{Int(char).hex(4)}")
-    } else {
-      escaped.push_char(char)
-    }
+    if char.is_unsafe_to_print() { escaped.add(json_escape(char)) } else { escaped.push_char(char) }
   }
 
   escaped
+}
+
+// An escape has four digits, so a character above U+FFFF takes a surrogate pair.
+fn json_escape(char: Char) -> Text {
+  code = Int(char)
+  if code <= 0xffff { return "\\u{code.hex(4)}" }
+  above = code - 0x10000
+  "\\u{(0xd800 + above / 0x400).hex(4)}\\u{(0xdc00 + above % 0x400).hex(4)}"
 }
 
 expect Value.number(2.0).show() == "2"
@@ -91,3 +95,15 @@ expect Value.number(F64.max_value()).show().size == 309
 expect Value.color(colors.rgb(0, 1, 255)).show() == "#0001ff"
 expect Value.color(colors.rgb(0, 1, 255).with_alpha(0)).show() == "#0001ff00"
 expect Value.text("é\n\u{202e}").show() == `"é\n\u202e"`
+expect Value.text("\u{10fe80}").show() == `"\udbff\ude80"`
+
+test "any character is printed in a form that reads back the same" {
+  for code in 0..=0x10ffff {
+    char = Char.of(u32(code)) else continue
+    if char.is_unsafe_to_print() or code < 0x100 {
+      shown = quoted("{char}")
+      expect json.unquote(shown) == "{char}"
+        and not shown.chars.any(each => each.is_unsafe_to_print())
+    }
+  }
+}
