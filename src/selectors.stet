@@ -117,6 +117,10 @@ pub fn Selector.fits(self, feature: Feature) -> Bool {
 
 // Returns whether the conditions on the zoom hold.
 pub fn Selector.allows(self, zoom: Zoom) -> Bool {
+  claim result == every condition in @conditions {
+    if condition is :zoom(comparison, level) { is_written_true(zoom, comparison.symbol, level) }
+  }
+
   @conditions.all(condition => condition.allows(zoom))
 }
 
