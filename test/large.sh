@@ -48,3 +48,14 @@ awk 'BEGIN {
   for (i = 0; i < 10000; i++) print "}"
 }' > style
 expect_summary style one '10,000 declarations: 9,999 overridden, 0 unmatched'
+
+# The deepest expression that's allowed, which the proofs take to fit on the stack.
+awk 'BEGIN {
+  printf "#a { width: 1; width: "
+  for (i = 0; i < 199; i++) printf (i % 2 ? "0 + 1 * max(0, " : "0 + 1 * linear(0: ")
+  printf "zoom"
+  for (i = 0; i < 199; i++) printf ")"
+  print " }"
+}' > style
+expect_summary style one '2 declarations: 1 overridden, 0 unmatched'
+"$PROGRAM" resolve style one --zoom 7 | grep -qx '  width: 7'

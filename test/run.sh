@@ -34,3 +34,10 @@ expect_text err 'no such file or folder'
 
 expect_exit 0 "$PROGRAM" --help
 expect_text out usage
+
+# Output that can't be written is never passed off as a result.
+if [ -w /dev/full ]; then
+  expect_exit 3 sh -c '"$0" resolve style features --zoom 6 > /dev/full' "$PROGRAM"
+  expect_text err 'the output is incomplete'
+  expect_exit 3 sh -c '"$0" check style features > /dev/full' "$PROGRAM"
+fi
