@@ -123,3 +123,10 @@ test "the caret stays under the mistake after tabs and wide characters" {
 test "a mistake can be at the very end" {
   expect type_error(2, "no").show("s", "a\n") == "s:2:1: type error: no\n  | \n  | ^"
 }
+
+test "on a long line, only the text next to the mistake is shown" {
+  (near_before, near_after) = ("é".repeat(49) + "b", "X" + "é".repeat(49))
+  text = "far é{near_before}{near_after}é far"
+  expect type_error(105, "no").show("s", text)
+    == "s:1:56: type error: no\n  | {near_before}{near_after}\n  | {" ".repeat(50)}^"
+}
