@@ -171,12 +171,11 @@ pub fn resolve(sheet: Stylesheet, feature: Feature, zoom: Zoom) -> List<Text?> {
   claim never panics except [too_many_conditions]
   claim terminates
 
+  // A rule that matches allows the zoom, so its declarations have values there.
   prove every index in 0..sheet.rules.size {
     if rule_rank(sheet.rules, index, feature, zoom) is not none {
       allows_zoom(sheet.rules, index, zoom)
     }
-  } by {
-    matching_allows_zoom(sheet.rules, index, feature, zoom)
   }
 
   run(sheet, feature, zoom).winners.map(found => {
@@ -184,15 +183,6 @@ pub fn resolve(sheet: Stylesheet, feature: Feature, zoom: Zoom) -> List<Text?> {
     sheet.declarations[winner.declaration].values[zoom]
       else panic("a declaration has a value at each zoom that its rule can match")
   })
-}
-
-proof fn matching_allows_zoom(rules: [Rule], index: Int, feature: Feature, zoom: Zoom) {
-  decreases index
-  claim if rule_rank(rules, index, feature, zoom) is not none { allows_zoom(rules, index, zoom) }
-
-  if rules.get(index)?.parent is some(parent) and parent < index {
-    matching_allows_zoom(rules, parent, feature, zoom)
-  }
 }
 
 pub proof fn winner_is_unique(

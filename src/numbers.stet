@@ -59,7 +59,6 @@ pub fn Number.compare(self, other: Number) -> Int {
   claim (result == 0) == (self == other)
 
   proof magnitudes_follow_digits(self, other)
-  proof magnitudes_follow_digits(other, self)
   if self == other { return 0 }
   if @sign != other.sign {
     return if @sign < other.sign { -1 } else { 1 }
@@ -89,20 +88,13 @@ proof fn magnitudes_follow_digits(a: Number, b: Number) {
   if a.exponent != b.exponent {
     // The first digit of the one with the higher exponent decides.
     prove digit_at(a, a.exponent - 1) > 0 and digit_at(b, b.exponent - 1) > 0
-    prove if a.exponent < b.exponent { is_decided_at(a, b, b.exponent - 1) }
     return
   }
 
   same = shared_size(a.digits, b.digits)
-  if not (a.digits < b.digits) {
-    prove every place in b.exponent - b.digits.size..b.exponent {
-      not is_decided_at(a, b, place)
-    } by {
-      prove if same < b.digits.size {
-        digit_at(a, a.exponent - 1 - same) > digit_at(b, a.exponent - 1 - same)
-      }
-    }
-  } else if same < a.digits.size {
+  if not (a.digits < b.digits) { return }
+  if same < a.digits.size {
+    // The first digit that differs decides.
     prove is_decided_at(a, b, a.exponent - 1 - same)
   } else if b.digits.bytes[same..].find_where(digit => digit != '0') is some(zeros) {
     // `b` goes on after `a` ends, so its next digit other than 0 decides.

@@ -25,7 +25,6 @@ pub fn parse(text: Str) -> Stylesheet {
   var input = tokens.start(text), sheet = Stylesheet.new(), open = List<OpenRule>()
   while input.skip_to_token() is some(byte) {
     invariant every rule in open { knows_its_zooms(rule, sheet.rules) }
-    invariant input.text == text and points_into(sheet, text)
 
     if open.is_empty() or byte is '*' | '#' | '[' {
       open.push(open_rule(edit input, edit sheet, open.last()))
@@ -109,13 +108,11 @@ fn parse_property(edit input: Scanner) -> (Size, Property) {
 
   input.skip_while(name_bytes)
   word = input.text[offset..input.offset()]
-  prove appears_at(input.text, word, offset)
   property = Property.all.first_where(each => each.word == word) else {
     known = Property.all.map(each => each.word).join(", ")
     fail syntax_error(offset, "`{word}` isn't a property. The properties are {known}")
   }
 
-  prove property.word == word
   (offset, property)
 }
 

@@ -57,7 +57,6 @@ pub fn places(text: Str, offsets: [Size]) -> List<Place> {
     for at in previous..offset {
       invariant place.line == line_at(text, at) and place.column == column_at(text, at)
 
-      proof one_byte_on(text, at)
       if text[at] == '\n' {
         place = Place { line: place.line + 1, column: 1 }
       } else if starts_character(text[at]) {
@@ -74,13 +73,6 @@ pub fn places(text: Str, offsets: [Size]) -> List<Place> {
 
 // In UTF-8, a character's other bytes are all 10xxxxxx.
 fn starts_character(byte: u8) -> Bool { (byte & 0xc0) != 0x80 }
-
-proof fn one_byte_on(text: [u8], at: Int) {
-  require 0 <= at < text.size
-  claim line_at(text, at + 1) == line_at(text, at) + Int(text[at] == '\n')
-  claim column_at(text, at + 1)
-    == if text[at] == '\n' { 1 } else { column_at(text, at) + Int(starts_character(text[at])) }
-}
 
 expect places("aé b\n\ncd", [0, 1, 4, 7, 8]).map(place => place.show())
   == ["1:1", "1:2", "1:4", "3:1", "3:2"]

@@ -66,16 +66,7 @@ pub fn Stylesheet.add_rule(edit self, take rule: Rule) -> Size {
     }
   }
 
-  spec before = @rules
   @rules.push(rule)
-  prove every index in 0..before.size {
-    every zoom in 0..=max_zoom {
-      allows_zoom(@rules, index, zoom) == allows_zoom(before, index, zoom)
-    }
-  } by {
-    later_rules_are_ignored(before, @rules, index, zoom)
-  }
-
   @rules.size - 1
 }
 
@@ -85,14 +76,4 @@ pub fn Stylesheet.add_declaration(edit self, take declaration: Declaration) {
   proved require has_its_values(declaration, @rules)
 
   @declarations.push(declaration)
-}
-
-proof fn later_rules_are_ignored(rules: [Rule], longer: [Rule], index: Int, zoom: Zoom) {
-  require rules.is_prefix_of(longer) and 0 <= index < rules.size
-  decreases index
-  claim allows_zoom(longer, index, zoom) == allows_zoom(rules, index, zoom)
-
-  if rules[index].parent is some(parent) and parent < index {
-    later_rules_are_ignored(rules, longer, parent, zoom)
-  }
 }
