@@ -24,7 +24,11 @@
 - The example that `check` gives is the first feature that the declaration matches, at the lowest
   zoom. Other declarations may beat it elsewhere.
 - A declaration that loses to one with the same value is still overridden.
-- Lines and columns start at 1. A column counts characters, and a tab is one.
+- Lines and columns start at 1. A line ends at a line feed, and not at a carriage return alone. A
+  column counts characters, and a tab is one.
+- A mistake in arithmetic, such as a division by zero, is shown at its operator. A wrong type, a bad
+  call or a value out of range is shown where that expression starts, counting its parentheses.
+- A stylesheet that ends between two statements of a rule is shown at the innermost `{` that's open.
 - Names and text are case-sensitive, and are compared byte for byte. Colors aren't case-sensitive.
 - Numbers in selectors and attributes are compared exactly, so `1.0` equals `1`, and large ids stay
   distinct. An attribute whose exponent doesn't fit in 32 bits is refused.

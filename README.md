@@ -130,19 +130,48 @@ attribute that's called `"zoom"`. A NUMBER is like `12` or `0.5`, and a STRING i
 are `// …` and `/* … */`. Rules nest to any depth, and expressions to 200 levels.
 
 ## What's proved and what's tested
-These are proved of any run that finishes, for every stylesheet once it has been parsed, and every
-list of features:
+### Proved
+These hold for every stylesheet that has loaded, and every list of features that has been read.
 
-- A property is set exactly when a declaration of it matches. Its value comes from the one with the
-  highest rank, counting inherited conditions, and from the later one in a tie.
-- A declaration is judged overridden exactly when it matches some feature at some zoom and wins for
-  none, and unmatched exactly when it matches none.
-- Deleting some or all of those declarations changes no property of any of the features at any zoom.
+- **Matching.** A selector matches exactly when the table of conditions says so, and numbers are
+  ordered by their exact digits. Its rank counts each condition once, under its own kind.
+- **The winner.** A property is set exactly when a declaration of it matches. Its value comes from
+  the one with the highest rank, counting inherited conditions, and from the later one in a tie.
+- **What `check` lists.** It has one entry, in the stylesheet's order, for each declaration that
+  matches some feature at some zoom and wins for none. With `--unmatched`, it also has one for each
+  that matches none, and it has no others. An entry's first line has the right verdict, and the line
+  and column where that declaration's property is named in the text.
+- **Deleting.** Taking some or all of the listed declarations out of the loaded stylesheet changes
+  no property of any of the features at any zoom.
+- **No later failure.** A declaration has a value at every zoom that its rule can match. Working out
+  either command's report ends, and doesn't crash, unless memory runs out or a rank reaches 2^63.
 
-The rest is only tested: reading both files, whether one selector matches and how its conditions are
-counted, the types and values of expressions, the places of mistakes, printing the results, and that
-no input crashes the program. The tests compare both commands' reports with a separate slow model on
-generated stylesheets, and delete the reported lines from the text to see that nothing changes.
+These hold while a stylesheet is being loaded.
+
+- **Types.** A parsed expression passes the type check exactly when it follows the typing rules
+  (`type_of` in src/expressions.stet). Working it out then gives a value of that type, or a mistake
+  to report. It can't crash, given two things that are only tested: that 200 levels fit on the
+  stack, and that rounding keeps a curve's share between 0 and 1.
+- **Places.** A mistake is shown with the line and column of the byte that it's blamed on. That it's
+  blamed on the right byte is only tested.
+
+### Checked as it runs
+The proofs rely on these, and a bug that broke one would stop the program while it reads the files:
+that a number's digits are in normal form, that declarations are stored in the order of the text,
+and that a rule's parent comes before it.
+
+### Only tested
+- **Reading both files,** and that no input crashes that. So it's tested that the text becomes the
+  right rules, nesting, numbers and expressions, and that deleting a declaration from the text does
+  what taking it out of the loaded stylesheet does.
+- **The rest of what's printed:** the lines of `resolve`, and the examples and the summary of
+  `check`. Both whole reports are compared with a separate slow model, on drawn stylesheets with
+  drawn spacing and comments.
+- **The values of expressions, and each property's range.** Drawn expressions are compared with a
+  separate model at every zoom.
+- **Where mistakes are found.** Tests put a stray character, a wrong token, a bad value, an open
+  comment or an early end at a drawn place in a valid stylesheet, and expect that line and column.
+- **The command line:** its options, writing the reports out, and the exit codes, on examples.
 
 With 100,000 features and 5,000 declarations, either command takes about two seconds. `check` takes
 up to 30 times as long if no two features match the same selectors.
