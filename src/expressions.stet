@@ -173,6 +173,7 @@ pub fn Expression.evaluate(self, zoom: Zoom) -> Value {
   proved require type_of(self) is not none
   claim if succeeds { result.type_of() == type_of(self) }
   claim never panics except [share_of, "deep recursion"]
+  claim terminates
 
   match @form {
     :literal(value) => value
