@@ -119,6 +119,16 @@ test "a mistake in the stylesheet is shown in its place" with scenarios {
   })
 }
 
+test "a carriage return alone ends a line, and so a comment" with scenarios {
+  with_tool(() => {
+    write_file("s", "// Rivers\r#river \{ width: 2 }\r")
+    expect run_command("resolve s f -z 0").stdout.ends_with("7 (river)\n  width: 2\n")
+
+    write_file("s", "#river \{\r  width: red;\r}")
+    expect run_command("resolve s f -z 0").stderr.starts_with("s:2:10: type error")
+  })
+}
+
 test "bad features and missing files are refused" with scenarios {
   with_tool(() => {
     expect run_command("resolve x f -z 0") == refused(`mapstyle: "x": no such file or folder`)
