@@ -129,6 +129,36 @@ test "a carriage return alone ends a line, and so a comment" with scenarios {
   })
 }
 
+table Line  | text: Str {
+  blank     | " "
+  rule      | "#road \{ width: 1 }"
+  remark    | "// #road \{ width: 2 }"
+  remarked  | "* \{ width: 3 } // thick"
+  opening   | "#river \{ /* for now"
+  closing   | "  that is */ width: 4 }"
+  misfit    | "* \{ width: red }"
+  open_text | `* { icon: "pin }`
+}
+
+table Ending | text: Str {
+  lf         | "\n"
+  cr_lf      | "\r\n"
+  cr         | "\r"
+}
+
+test "how its lines end changes nothing that's said about a stylesheet" (
+  lines: List<(Line, Ending)>,
+) with scenarios {
+  with_tool(() => {
+    for command in ["resolve s f -z 0", "check s f --unmatched"] {
+      write_file("s", lines.map(((line, _)) => "{line.text}\n").join(""))
+      expected = run_command(command)
+      write_file("s", lines.map(((line, ending)) => "{line.text}{ending.text}").join(""))
+      expect run_command(command) == expected
+    }
+  })
+}
+
 test "bad features and missing files are refused" with scenarios {
   with_tool(() => {
     expect run_command("resolve x f -z 0") == refused(`mapstyle: "x": no such file or folder`)
