@@ -24,8 +24,8 @@
 - The example that `check` gives is the first feature that the declaration matches, at the lowest
   zoom. Other declarations may beat it elsewhere.
 - A declaration that loses to one with the same value is still overridden.
-- Lines and columns start at 1. A line ends at a line feed, and not at a carriage return alone. A
-  column counts characters, and a tab is one.
+- Lines and columns start at 1. A line of a stylesheet ends at a line feed, a carriage return, or
+  the two together. A column counts characters, and a tab is one.
 - A mistake in arithmetic, such as a division by zero, is shown at its operator. A wrong type, a bad
   call or a value out of range is shown where that expression starts, counting its parentheses.
 - A stylesheet that ends between two statements of a rule is shown at the innermost `{` that's open.

@@ -42,7 +42,7 @@ fn read_file(file: cli.File) -> List<u8> {
 
 fn load_stylesheet(file: cli.File) -> (SourceFile, Stylesheet) {
   contents = read_file(file)
-  bytes = contents.strip_prefix("\u{feff}") else contents
+  bytes = source.with_line_feeds(contents.strip_prefix("\u{feff}") else contents)
   text = bytes.utf8_lossy()
   {
     if source.find_bad_byte(bytes) is some(offset) {

@@ -25,6 +25,9 @@ pub fn value_error(offset: Size, take message: Text) -> Mistake {
   Mistake { kind: :bad_value, offset, message }
 }
 
+// A file's lines may end in LF, CR LF or CR, but comments and places only know of LF.
+pub fn with_line_feeds(bytes: [u8]) -> List<u8> { bytes.replace("\r\n", "\n").replace("\r", "\n") }
+
 pub data Place { line: Int, column: Int }
 
 pub fn Place.show(self) -> Text { "{@line}:{@column}" }
