@@ -111,6 +111,11 @@ test "curves pass through their stops, and are flat outside them" {
   expect at(22, `step(0: "dot", 22: "pin")`) == `"pin"`
 }
 
+test "a curve's value isn't a hair off when it's rounded or compared" {
+  expect at(13, "round(linear(10: 6, 20: 1))") == "5"
+  expect at(15, "linear(0: 0, 22: 22) >= 15") == "true"
+}
+
 test "a smooth curve never turns back between two stops" (
   tenths: u8,
   low: u16,
