@@ -214,7 +214,32 @@ test "a drawn expression has the model's value, or its first mistake, at every z
   }
 }
 
-// The model of drawn expressions adds a curve up just as the program does, so this checks how.
+type WholeBase = Int where 1 <= it <= 3
+
+// The model of drawn expressions works a curve out just as the program does, so the next two tests
+// check how. This one uses whole numbers up to the last division, so it has the nearest float to
+// the true value, and that's the value itself if it's a whole number or a half.
+test "a curve between whole numbers has the nearest float to its true value" (
+  base: WholeBase,
+  first: i16,
+  last: i16,
+) {
+  start = if base == 1 { "linear(" } else { "exponential({base}, " }
+  for levels in 1..=22 {
+    for zoom in 0..=levels {
+      (done, total) = if base == 1 {
+        (zoom, levels)
+      } else {
+        ((base.pow(zoom) - 1) / (base - 1), (base.pow(levels) - 1) / (base - 1))
+      }
+
+      exact = F64(first * total + (Int(last) - first) * done) / F64(total)
+      expect outcome_of("{start}0: {first}, {levels}: {last})", :number, zoom)
+        == :value(:number(exact))
+    }
+  }
+}
+
 test "an exponential curve agrees with its closed form" (tenths: u8, from: Zoom, to: Zoom) {
   base = F64(Int(tenths) + 1) / 10.0
   for zoom in from + 1..to {
