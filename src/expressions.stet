@@ -1,7 +1,7 @@
 // Expressions: their types, and their values at a zoom.
 import ./selectors { Comparison }
 import ./source { type_error, value_error }
-import ./values { Type, Value }
+import ./values { Share, Type, Value }
 import ./zooms { Zoom }
 
 pub data Expression { offset: Size, form: Form }
@@ -221,10 +221,9 @@ fn growth(base: F64, levels: Int) -> F64 {
 }
 
 // The prover can't follow `powi`, so this is the one fact about evaluation that's left to tests.
-pub fn share_of(part: F64, whole: F64) -> F64 {
-  share = part / whole
-  if not (0.0 <= share <= 1.0) { panic("growth over fewer levels is no larger") }
-  share
+pub fn share_of(part: F64, whole: F64) -> Share {
+  if not (0.0 <= part / whole <= 1.0) { panic("growth over fewer levels is no larger") }
+  Share { part, whole }
 }
 
 fn call(function: Function, arguments: [Expression], offset: Size, zoom: Zoom) -> Value {
@@ -254,7 +253,8 @@ fn call(function: Function, arguments: [Expression], offset: Size, zoom: Zoom) -
         )
       }
 
-      values.blend(from, to, share.clamp(0.0, 1.0))  // The clamp only takes off a rounding error.
+      // The clamp only takes off a rounding error.
+      values.blend(from, to, Share { part: share.clamp(0.0, 1.0) })
     }
   }
 }

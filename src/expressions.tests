@@ -116,6 +116,11 @@ test "a curve's value isn't a hair off when it's rounded or compared" {
   expect at(15, "linear(0: 0, 22: 22) >= 15") == "true"
 }
 
+test "a curve's ends can be the largest numbers" {
+  largest = F64.max_value().without_exponent()
+  expect first_seven("linear(0: -{largest}, 4: {largest}) / {largest}") == "-1 -0.5 0 0.5 1 1 1"
+}
+
 test "a smooth curve never turns back between two stops" (
   tenths: u8,
   low: u16,

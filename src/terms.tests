@@ -203,7 +203,7 @@ pub fn Term.value(self, zoom: Int) -> Known fails Flaw {
           fail Flaw { title: "value error", token: last.start }
         }
 
-        mix(from, to, share.clamp(0.0, 1.0))
+        mix(from, to, share.clamp(0.0, 1.0), 1.0)
       }
       else => panic("the types were checked")
     }
@@ -217,7 +217,8 @@ pub fn Term.value(self, zoom: Int) -> Known fails Flaw {
       mix(
         from,
         values[passed].value(zoom),
-        changes[..zoom - zooms[passed - 1]].sum() / changes.sum(),
+        changes[..zoom - zooms[passed - 1]].sum(),
+        changes.sum(),
       )
     }
   }
@@ -247,14 +248,14 @@ fn finite(number: F64, token: Size) -> Known {
   if number.is_finite() { :number(number) } else { fail Flaw { title: "value error", token } }
 }
 
-fn mix(from: Known, to: Known, share: F64) -> Known {
+fn mix(from: Known, to: Known, part: F64, whole: F64) -> Known {
   match (from, to) {
-    (:number(a), :number(b)) => :number(weigh(a, b, share))
+    (:number(a), :number(b)) => :number(weigh(a, b, part, whole))
     (:color(a), :color(b)) => {
       var channels = a
       for index in 0..4 {
         channels[index] =
-          (weigh(F64(a[index]), F64(b[index]), share) + 0.5000000005).to_int_clamped(0, 255)
+          (weigh(F64(a[index]), F64(b[index]), part, whole) + 0.5000000005).to_int_clamped(0, 255)
       }
 
       :color(channels)
@@ -264,6 +265,8 @@ fn mix(from: Known, to: Known, share: F64) -> Known {
 }
 
 // This rounds just as the program does, so that values can be compared exactly.
-fn weigh(a: F64, b: F64, share: F64) -> F64 {
-  (a * (1.0 - share) + b * share).clamp(min(a, b), max(a, b))
+fn weigh(a: F64, b: F64, part: F64, whole: F64) -> F64 {
+  total = a * (whole - part) + b * part
+  if not total.is_finite() and whole > 1.0 { return weigh(a, b, part / whole, 1.0) }
+  (total / whole).clamp(min(a, b), max(a, b))
 }

@@ -21,9 +21,11 @@ pub fn Value.type_of(self) -> Type {
   }
 }
 
+// It's kept as a fraction, since one such as 3/10 has no exact float.
+pub data Share { part: F64, whole: F64 = 1.0 } where 0.0 <= part / whole <= 1.0
+
 // Returns the value that's `share` of the way between two numbers or two colors.
-pub fn blend(from: Value, to: Value, share: F64) -> Value {
-  require 0.0 <= share <= 1.0
+pub fn blend(from: Value, to: Value, share: Share) -> Value {
   proved require from.type_of() == to.type_of() and from.type_of() is :number | :color
   claim result.type_of() == from.type_of()
 
@@ -36,15 +38,17 @@ pub fn blend(from: Value, to: Value, share: F64) -> Value {
   :color(colors.rgb(red, green, blue).with_alpha(blend_channel(a.alpha(), b.alpha(), share)))
 }
 
-// This form can't overflow on b - a, and the clamp keeps a rounding error from passing either end.
-fn between(a: F64, b: F64, share: F64) -> F64 {
-  mixed = a * (1.0 - share) + b * share
+// Dividing last keeps a whole number or a half exact, for `round` and comparisons. Dividing first
+// is for ends so large that this overflows. The clamp keeps a rounding error from passing an end.
+fn between(a: F64, b: F64, share: Share) -> F64 {
+  total = a * (share.whole - share.part) + b * share.part
+  ratio = share.part / share.whole
+  mixed = if total.is_finite() { total / share.whole } else { a * (1.0 - ratio) + b * ratio }
   if a <= b { mixed.clamp(a, b) } else { mixed.clamp(b, a) }
 }
 
 // A half rounds up, even if floating point has left it a hair below.
-fn blend_channel(a: u8, b: u8, share: F64) -> u8 {
-  require 0.0 <= share <= 1.0
+fn blend_channel(a: u8, b: u8, share: Share) -> u8 {
   claim never panics
 
   prove 0.0 <= between(F64(a), F64(b), share) <= 255.0
