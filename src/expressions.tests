@@ -149,6 +149,15 @@ test "mistakes in curves" {
     .ends_with("value error: this has no finite value at zoom 1")
 }
 
+test "an exponential curve without its base is told that it needs one" {
+  expect at(0, "exponential()") == ") <- syntax error: expected a base, such as 1.5, but found `)`"
+  expect at(0, "exponential(/* 2") == "/* 2 <- syntax error: this comment is never closed"
+
+  stops = each("0: 1, 9: 2)", "5: 1, 9: 2)")
+  expect at(0, "exponential({stops}")
+    == "{stops} <- syntax error: expected a base, such as 1.5, before the stops"
+}
+
 // This is what `share_of` takes for granted, with the bases where floats are likeliest to break it.
 test "any base gives a value between the stops, unless its growth is too large" {
   base = each(
