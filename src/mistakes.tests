@@ -269,6 +269,23 @@ test "a comment that's never closed is shown where it starts" (seed: u64) {
   sample.expect_flaw(syntax_flaw(token))
 }
 
+test "whatever was expected, the message names what's there in its place" (seed: u64) {
+  var sample = draw_sample(seed)
+  for size in 0..=sample.writer.tokens.size {
+    start = lay_out(edit sample.writer.rng, sample.writer.tokens[..size]).text
+    expect message_for("{start}@").ends_with(", but found `@`")
+    expect message_for("{start} /* and") == "this comment is never closed"
+    if sample.writer.tokens[..size].last() is not none | some("\{" | "}" | ";") {
+      expect message_for(start).ends_with(", but found the end of the file")
+    }
+  }
+}
+
+fn message_for(text: Str) -> Text {
+  _ = parser.parse(text) catch mistake { return mistake.message }
+  "no mistake"
+}
+
 test "a damaged stylesheet loads or has a mistake to show, and never panics" (seed: u64) {
   var sample = draw_sample(seed)
   var chars = lay_out(edit sample.writer.rng, sample.writer.tokens).text.char_list()
