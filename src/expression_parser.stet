@@ -116,7 +116,14 @@ fn parse_arguments(edit input: Scanner) -> List<Expression> {
 
 fn parse_base(edit input: Scanner) -> F64 {
   offset = next_offset(edit input)
+  wanted = "a base, such as 1.5"
+  if not tokens.is_at_number(edit input) { fail expected(edit input, wanted) }
+
   base = parse_number(edit input)
+  if input.eat_token(":") {
+    fail syntax_error(offset, "expected {wanted}, before the stops")
+  }
+
   if base <= 0.0 { fail value_error(offset, "the base must be more than 0") }
   punctuation(edit input, ",")
   base

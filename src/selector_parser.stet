@@ -4,7 +4,7 @@ import ./features { Attribute }
 import ./numbers
 import ./selectors { Comparison, Condition, Selector }
 import ./source { syntax_error, type_error, value_error }
-import ./tokens { expected, name_bytes, next_offset, punctuation }
+import ./tokens { expected, is_at_number, name_bytes, next_offset, punctuation }
 import ./zooms { Zoom, max_zoom }
 
 pub fn parse_selectors(edit input: Scanner) -> List<Selector> {
@@ -85,10 +85,6 @@ pub fn parse_zoom(edit input: Scanner) -> Zoom {
   if number.source.to_int() is some(level) and Zoom.of(level) is some(zoom) { return zoom }
 
   fail value_error(offset, "a zoom level is a whole number from 0 to {max_zoom}")
-}
-
-fn is_at_number(edit input: Scanner) -> Bool {
-  tokens.is_at_digit(edit input) or input.rest.starts_with("-")
 }
 
 fn parse_literal(edit input: Scanner) -> Attribute {

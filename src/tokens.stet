@@ -33,6 +33,10 @@ pub fn is_at_digit(edit input: Scanner) -> Bool {
   input.skip_to_token() is some(byte) and digits.has(byte)
 }
 
+pub fn is_at_number(edit input: Scanner) -> Bool {
+  is_at_digit(edit input) or input.rest.starts_with("-")
+}
+
 // Returns the mistake of finding the next token in place of what was `wanted`.
 pub fn expected(edit input: Scanner, wanted: Str) -> Mistake {
   offset = next_offset(edit input)
