@@ -170,6 +170,18 @@ test "bad features and missing files are refused" with scenarios {
   })
 }
 
+test "a file's name can't add a line or send the terminal a command" with scenarios {
+  (name, shown) = ("a b\n\u{1b}[31m", "a b\u{fffd}\u{fffd}[31m")
+  with_tool(() => {
+    write_file(name, `* { width: 1; width: 2 }`)
+    expect run_command("check '{name}' f").stdout.starts_with("{shown}:1:5: overridden: ")
+    expect run_command("check s '{name}'").stderr.starts_with("{shown}: must be JSON")
+
+    write_file(name, "@")
+    expect run_command("check '{name}' f").stderr.starts_with("{shown}:1:1: syntax error: ")
+  })
+}
+
 test "the zoom is a whole number from 0 to 22" with scenarios {
   with_tool(() => {
     expect run_command("resolve s f -z 22").exit_code == 0
