@@ -1,6 +1,7 @@
 // The command line: reads the two files, and prints a report or says what went wrong.
 import cli
 import io
+import printf
 import ./features { Feature }
 import ./parser
 import ./report
@@ -36,6 +37,8 @@ const exit_lost_output = 3
 // A file that can't be read, or has a mistake in it.
 data BadInput { message: Text }
 
+fn shown_name(file: cli.File) -> Text { printf.replace_control_chars(file.text()) }
+
 fn read_file(file: cli.File) -> List<u8> {
   io.read(file.path()) catch e { fail BadInput { message: "mapstyle: {e}" } }
 }
@@ -49,16 +52,16 @@ fn load_stylesheet(file: cli.File) -> (SourceFile, Stylesheet) {
       fail source.syntax_error(offset, "this isn't valid UTF-8")
     }
 
-    (SourceFile { name: file.text(), text }, parser.parse(text))
+    (SourceFile { name: shown_name(file), text }, parser.parse(text))
   } catch mistake {
-    fail BadInput { message: mistake.show(file.text(), text) }
+    fail BadInput { message: mistake.show(shown_name(file), text) }
   }
 }
 
 fn load_features(file: cli.File) -> List<Feature> {
   bytes = read_file(file)
   features.parse(bytes) catch e {
-    fail BadInput { message: "{file.text()}: {e.public_message()}" }
+    fail BadInput { message: "{shown_name(file)}: {e.public_message()}" }
   }
 }
 
