@@ -24,7 +24,7 @@ test "each kind of literal" {
   expect value_of("color: #F80") == "#ff8800"
   expect value_of("color: #ff880080") == "#ff880080"
   expect value_of("fill: steelblue") == "#4682b4"
-  expect value_of(`cap: "round"`) == `"round"`
+  for cap in [`"butt"`, `"round"`, `"square"`] { expect value_of("cap: {cap}") == cap }
   expect value_of(`icon: "a;}"`) == `"a;}"`
   expect value_of("visible: false") == "false"
 }
