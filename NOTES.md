@@ -5,6 +5,9 @@
   that "never win", but also that one is reported as overridden "only if it matches something". Such
   a declaration may be needed for features that weren't supplied. So it's never called overridden:
   `check` counts it in its summary, and `check --unmatched` lists it as `unmatched`.
+- **How large can the files be?** The spec gives no sizes or times. Thousands of rules that aren't
+  nested, with 100,000 features, take minutes (see Speed in README.md). If that's a real use, rules
+  need an index by layer and attribute.
 
 ## Rules that must always hold
 1. **The most specific selector wins.** Each property of a feature comes from the matching
@@ -36,6 +39,12 @@
   attribute that's a list or an object. Ids needn't be unique.
 - An id or a layer is printed as a JSON string if it's empty, or has a space, a quote or a control
   character.
-- A number is rounded to three places before its property's range is checked.
+- A control character in a file's name is printed as U+FFFD in a report, or a mistake in that file.
+- Half a surrogate pair, such as `\ud800`, is refused in a stylesheet, but read as U+FFFD in the
+  features file.
+- A number is rounded to three places before its property's range is checked, and so is the share
+  of `mix`.
+- Between two stops, an exponential curve is refused if the powers of its base overflow, which takes
+  a base above 10^14.
 - A declaration whose selectors allow no zoom at all has its types checked, but not its values.
 - Both files are UTF-8, and may begin with a byte-order mark.

@@ -28,7 +28,7 @@ nowhere is *unmatched*, and is listed only with `--unmatched`. Both are judged o
 you supply, so others might still need the declaration.
 
 The exit code is 0 for success, 1 if `check` listed something, 2 for a mistake in a file or on the
-command line, and 3 if the output couldn't be written.
+command line, and 3 if the report couldn't be written. A closed pipe, as with `| head`, gives 141.
 
 ## Features
 The features file is a JSON list. Each feature has an `id` (a string or a number), a `layer`, and
@@ -126,8 +126,9 @@ features you ask about. The first mistake stops the run:
     stops       = ZOOM ":" expression ("," ZOOM ":" expression)*
 
 A NAME has ASCII letters, digits, `_` and `-`. Quote any other, as in `["addr:city"]`, and an
-attribute that's called `"zoom"`. A NUMBER is like `12` or `0.5`, and a STRING is as in JSON. Comments
-are `// …` and `/* … */`. Rules nest to any depth, and expressions to 200 levels.
+attribute that's called `"zoom"`. A NUMBER is like `12` or `0.5`, and a constant's `-` has to touch
+it. A ZOOM is a NUMBER from 0 to 22 with no decimal point, and a STRING is as in JSON. Comments are
+`// …` and `/* … */`. Rules nest to any depth, and expressions to 200 levels.
 
 ## What's proved and what's tested
 ### Proved
@@ -139,8 +140,9 @@ These hold for every stylesheet that has loaded, and every list of features that
   the one with the highest rank, counting inherited conditions, and from the later one in a tie.
 - **What `check` lists.** It has one entry, in the stylesheet's order, for each declaration that
   matches some feature at some zoom and wins for none. With `--unmatched`, it also has one for each
-  that matches none, and it has no others. An entry's first line has the right verdict, and the line
-  and column where that declaration's property is named in the text.
+  that matches none, and it has no others. An entry's first line has the right verdict, and a line
+  and column where the text has the name of that declaration's property. That it's the declaration
+  itself, and not another mention of the name, is only tested.
 - **Deleting.** Taking some or all of the listed declarations out of the loaded stylesheet changes
   no property of any of the features at any zoom.
 - **No later failure.** A declaration has a value at every zoom that its rule can match. Working out
@@ -162,16 +164,26 @@ and that a rule's parent comes before it.
 
 ### Only tested
 - **Reading both files,** and that no input crashes that. So it's tested that the text becomes the
-  right rules, nesting, numbers and expressions, and that deleting a declaration from the text does
-  what taking it out of the loaded stylesheet does.
+  right lines, rules, nesting, attributes, numbers and expressions, and that deleting a declaration
+  from the text does what taking it out of the loaded stylesheet does.
 - **The rest of what's printed:** the lines of `resolve`, and the examples and the summary of
   `check`. Both whole reports are compared with a separate slow model, on drawn stylesheets with
   drawn spacing and comments.
 - **The values of expressions, and each property's range.** Drawn expressions are compared with a
-  separate model at every zoom.
+  separate model at every zoom. It blends by the same formula as the program, so curves are also
+  compared with exact fractions and with their closed form.
 - **Where mistakes are found.** Tests put a stray character, a wrong token, a bad value, an open
   comment or an early end at a drawn place in a valid stylesheet, and expect that line and column.
 - **The command line:** its options, writing the reports out, and the exit codes, on examples.
 
-With 100,000 features and 5,000 declarations, either command takes about two seconds. `check` takes
-up to 30 times as long if no two features match the same selectors.
+## Speed
+Time grows with the number of features times the size of the stylesheet. The rules that are nested
+in one that doesn't match cost little, so nesting helps. `check` tries all the zooms only for a
+feature that fits a new set of selectors, and keeps each such set in memory. For 100,000 features
+and 5,000 declarations:
+
+| Stylesheet | `resolve` | `check` |
+|-|-|-|
+| nested by layer and kind, as in test/large.sh | 2 s | 2 s |
+| 5,000 rules that aren't nested, with 5,000 kinds of feature | 30 s | 1 minute |
+| the same, but each feature fits a different half of the rules | 25 s | about 13 minutes and 4 GB, estimated from shorter runs |
