@@ -1,17 +1,18 @@
 # Notes
 
 ## Open questions about the spec
-- **Should `check` list a declaration that matches no feature?** The spec says that it reports those
-  that "never win", but also that one is reported as overridden "only if it matches something". Such
-  a declaration may be needed for features that weren't supplied. So it's never called overridden:
-  `check` counts it in its summary, and `check --unmatched` lists it as `unmatched`.
-- **How large can the files be?** The spec gives no sizes or times. Thousands of rules that aren't
-  nested, with 100,000 features, take minutes (see Speed in README.md). If that's a real use, rules
-  need an index by layer and attribute.
+- **Should a curve that's written wrongly still be refused if its declaration reads an attribute?**
+  Stops out of order, a stop's zoom that isn't a level, a base of 0 or less and a number that's too
+  large are all value errors, and the ticket says that any value error there gives no value. So
+  they load, and that curve or number has no value at any zoom. Only a warning, or `check`, shows it.
+- **Is `first(2, 1 / 0)` a mistake,** though its second argument is never needed? The ticket says
+  that `first` hides no mistake in a declaration that reads no attribute. So it is one: there, all
+  the arguments are worked out.
 
 ## Rules that must always hold
 1. **The most specific selector wins.** Each property of a feature comes from the matching
-   declaration of the highest rank, and from the later one if ranks tie.
+   declaration of the highest rank, and from the later one if ranks tie. A declaration doesn't match
+   where it has no value, here or in the rules below. Reading an attribute adds nothing to its rank.
 2. **A nested rule inherits its parents' conditions.** It matches only where they all match, and
    their conditions count toward its rank.
 3. **`check` calls a declaration overridden exactly when it is:** it matches some feature at some
@@ -19,13 +20,35 @@
 4. **I can delete everything that `check` reports,** all at once, and no supplied feature looks any
    different at any zoom.
 5. **A mistake in my stylesheet is shown at its line and column,** whichever features and zoom I
-   ask for. A stylesheet that loads never fails later.
+   ask for. The exception is a value error in a declaration that reads an attribute, which gives no
+   value instead.
+6. **Once both files have loaded, no attribute can stop a run,** or give a property a value outside
+   its range.
+7. **A feature's properties depend on no other feature,** however alike they are.
 
 ## Other rules
 - `resolve` prints features in the file's order, and properties in one fixed order, whatever the
   order of the declarations. `check` lists declarations in the stylesheet's order.
 - The example that `check` gives is the first feature that the declaration matches, at the lowest
   zoom. Other declarations may beat it elsewhere.
+- `label` takes any text, and is printed like `icon`, just before `label-color`.
+- `text(NAME)` gives a string as it is, and a number or a boolean as a property prints it. So a
+  number is rounded to three places, and one above 2^53 may lose its last digits.
+- `number(NAME)` reads a number, or a string of digits with perhaps a leading `-` and a `.` between
+  digits. `color(NAME)` reads a string that's exactly a color as a stylesheet writes one, so not
+  `f80` or `rgb(0 0 0)`.
+- NAME is written as in a selector, so an attribute that's called `"zoom"` needs its quotes.
+- `join` runs one or more texts or numbers together. `first` gives the first of two or more, all of
+  one type, that has a value. It doesn't look at the property's range.
+- An attribute that's missing, can't be read as asked, or is too large for a float has no value,
+  and nor has whatever needs it. `if` needs its condition and the chosen branch, and a curve needs
+  the one or two stops that give its value at that zoom.
+- A declaration reads an attribute if it names one anywhere, even in a branch that's never chosen.
+  Then a value error in it, or a result outside the property's range, gives no value.
+- `resolve` counts a feature against a declaration that has no value but would have won if it had
+  one, if the feature has every attribute that the value names. Several may count for one property.
+  Each gets one warning on standard error, in the stylesheet's order and after the features, with
+  its count and its earliest feature. The exit code stays 0, and `check` gives no warnings.
 - A declaration that loses to one with the same value is still overridden.
 - Lines and columns start at 1. A line of a stylesheet ends at a line feed, a carriage return, or
   the two together. A column counts characters, and a tab is one.
