@@ -80,7 +80,7 @@ There are no defaults: a property is printed only if a declaration of it matches
 | `opacity` | a number from 0 to 1 |
 | `z-index` | a whole number |
 | `cap` | `"butt"`, `"round"` or `"square"` |
-| `icon` | any text |
+| `icon`, `label` | any text |
 | `visible` | `true` or `false` |
 
 ### Expressions

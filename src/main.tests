@@ -42,6 +42,14 @@ test "resolve prints each feature's properties" with scenarios {
   })
 }
 
+test "a label is printed between the icon and the label's color" with scenarios {
+  with_tool(() => {
+    write_file("s", `#river { label-color: red; label: "Avon\n"; icon: "wave" }`)
+    expect run_command("resolve s f -z 0").stdout
+      .ends_with("  icon: \"wave\"\n  label: \"Avon\\n\"\n  label-color: #ff0000\n")
+  })
+}
+
 test "check lists what's overridden, with an example" with scenarios {
   expected = `
     s:1:9: overridden: dash loses everywhere it matches

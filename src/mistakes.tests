@@ -16,6 +16,7 @@ table Setting  | word: Str      | sort: Sort {
   casing_width | "casing-width" | :number
   fill         | "fill"         | :color
   icon         | "icon"         | :text
+  label        | "label"        | :text
   label_color  | "label-color"  | :color
   label_size   | "label-size"   | :number
 }

@@ -35,6 +35,7 @@ pub table Property | word: Str      | domain: Domain {
   casing_width     | "casing-width" | :length
   fill             | "fill"         | :color
   icon             | "icon"         | :text
+  label            | "label"        | :text
   label_color      | "label-color"  | :color
   label_size       | "label-size"   | :length
 }
