@@ -27,13 +27,15 @@ pub table Operator | symbol: Str {
   divide           | "/"
 }
 
-pub table Function | word: Str | argument_count: Int {
-  choose           | "if"      | 3
-  min              | "min"     | 2
-  max              | "max"     | 2
-  power            | "pow"     | 2
-  round            | "round"   | 1
-  mix              | "mix"     | 3
+pub table Function | word: Str | argument_count: Int | takes_more: Bool {
+  choose           | "if"      | 3                   | false
+  min              | "min"     | 2                   | false
+  max              | "max"     | 2                   | false
+  power            | "pow"     | 2                   | false
+  round            | "round"   | 1                   | false
+  mix              | "mix"     | 3                   | false
+  join             | "join"    | 1                   | true
+  first            | "first"   | 2                   | true
 }
 
 // How a value gets from one stop to the next. In a smooth curve, each zoom level changes it by
@@ -76,6 +78,8 @@ spec fn type_of_call(function: Function, arguments: [Type?]) -> Type? {
     (:min | :max | :power, [some(:number), some(:number)]) => :number
     (:round, [some(:number)]) => :number
     (:mix, [a, b, some(:number)]) if a == b and a is some(:number | :color) => a
+    (:join, [_, ..]) if every each in arguments { each is some(:text | :number) } => :text
+    (:first, [a, _, ..]) if every each in arguments { each == a } => a
     else => none
   }
 }
@@ -132,9 +136,11 @@ fn call_type(function: Function, arguments: [Expression], offset: Size) -> Type 
   claim if succeeds { found == result } else { found is none }
 
   name = "`{function.word}`"
-  if arguments.size != function.argument_count {
+  extra = arguments.size - function.argument_count
+  if extra < 0 or (extra > 0 and not function.takes_more) {
     wanted = function.argument_count.with_noun("argument", "arguments")
-    fail type_error(offset, "{name} takes {wanted}, but has {arguments.size}")
+    or_more = if function.takes_more { " or more" } else { "" }
+    fail type_error(offset, "{name} takes {wanted}{or_more}, but has {arguments.size}")
   }
 
   match function {
@@ -152,6 +158,25 @@ fn call_type(function: Function, arguments: [Expression], offset: Size) -> Type 
       common = arguments[0].blendable_type(name)
       arguments[1].check_type(common, "to match its first argument, {name}")
       arguments[2].check_type(:number, name)
+      common
+    }
+    :join => {
+      for argument in arguments {
+        found_type = argument.infer_type()
+        if found_type is not :text | :number {
+          message = "{name} needs text or a number, but this is {found_type.noun}"
+          fail type_error(argument.offset, message)
+        }
+      }
+
+      :text
+    }
+    :first => {
+      common = arguments[0].infer_type()
+      for argument in arguments[1..] {
+        argument.check_type(common, "to match its first argument, {name}")
+      }
+
       common
     }
   }
@@ -255,6 +280,17 @@ fn call(function: Function, arguments: [Expression], offset: Size, zoom: Zoom) -
 
       // The clamp only takes off a rounding error.
       values.blend(from, to, Share { part: share.clamp(0.0, 1.0) })
+    }
+    :join => {
+      var joined = ""
+      for argument in arguments { joined.add(argument.evaluate(zoom).into_text()) }
+      :text(joined)
+    }
+    // All the arguments are evaluated, so that it hides no mistake.
+    :first => {
+      value = arguments[0].evaluate(zoom)
+      for argument in arguments[1..] { _ = argument.evaluate(zoom) }
+      value
     }
   }
 }

@@ -92,6 +92,24 @@ test "`mix` blends numbers, and each channel of colors" {
   expect at(0, "mix(1, 2, red)") == "red) <- type error: `mix` needs a number, but this is a color"
 }
 
+test "`join` runs texts and numbers together" {
+  expect at(2, `join("z", zoom, " ", zoom / 3, "", -0, join("\""))`) == `"z2 0.6670\""`
+  expect at(0, "join(1.50)") == `"1.5"`
+  expect at(0, "join(1, red)")
+    == "red) <- type error: `join` needs text or a number, but this is a color"
+  expect at(0, "join(true)").starts_with("true) <- type error")
+  expect at(0, "join()") == ") <- syntax error: expected a value, but found `)`"
+}
+
+test "`first` takes two or more of one type, and hides no mistake" {
+  expect at(2, "first(1 / zoom, 2, 3)") == "0.5"
+  expect at(0, "first(1 / zoom, 2)") == "/ zoom, 2) <- value error: this divides by zero at zoom 0"
+  expect at(0, "first(2, 1 / zoom)") == "/ zoom) <- value error: this divides by zero at zoom 0"
+  expect at(0, "first(1)") == "first(1) <- type error: `first` takes 2 arguments or more, but has 1"
+  expect at(0, "first(1, 2, red)")
+    == "red) <- type error: to match its first argument, `first` needs a number, but this is a color"
+}
+
 test "mistakes in calls" {
   expect at(0, "1 + min(1)") == "min(1) <- type error: `min` takes 2 arguments, but has 1"
   expect at(0, "max(1, red)") == "red) <- type error: `max` needs a number, but this is a color"

@@ -68,7 +68,7 @@ fn Writer.binary(edit self, level: Int, depth: Int) -> Shape {
 
 fn Writer.operand(edit self, sort: Sort, depth: Int) -> Shape {
   can_blend = sort is :number | :color
-  match if depth > 0 { @rng.below(8) } else { 7 } {
+  match if depth > 0 { @rng.below(9) } else { 8 } {
     0 => @call("if", [:truth, sort, sort], depth)
     1 => @curve("step", sort, depth)
     2 if can_blend => @curve(@pick<Text>(["linear", "exponential"]), sort, depth)
@@ -79,6 +79,9 @@ fn Writer.operand(edit self, sort: Sort, depth: Int) -> Shape {
       @tokens.push("-")
       :negate(@term(:number, depth - 1, operand_level))
     }
+    4 | 5 if sort is :text =>
+      @call("join", List.filled_by(@rng.between(1, 3), _ => @pick([Sort.text, :number])), depth)
+    7 => @call("first", List.filled(@rng.between(2, 3), sort), depth)
     else => @leaf(sort)
   }
 }
@@ -167,6 +170,15 @@ pub fn Term.must_be(self, sorts: [Sort]) -> Sort fails Flaw {
         _ = share.must_be([:number])
         common
       }
+      ("join", _) => {
+        for argument in arguments { _ = argument.must_be([:text, :number]) }
+        :text
+      }
+      ("first", [a, _, ..]) => {
+        common = a.must_be(Sort.all)
+        for argument in arguments { _ = argument.must_be([common]) }
+        common
+      }
       else => fail Flaw { title: "type error", token: @start }
     }
     :curve(base, _, values) => {
@@ -205,6 +217,8 @@ pub fn Term.value(self, zoom: Int) -> Known fails Flaw {
 
         mix(from, to, share.clamp(0.0, 1.0), 1.0)
       }
+      ("join", _) => :text(arguments.map(each => written(each.value(zoom))).join(""))
+      ("first", _) => arguments.map(each => each.value(zoom))[0]
       else => panic("the types were checked")
     }
     :curve(base, zooms, values) => {
@@ -227,6 +241,16 @@ pub fn Term.value(self, zoom: Int) -> Known fails Flaw {
 fn Term.number(self, zoom: Int) -> F64 {
   :number(number) = @value(zoom) else panic("the types were checked")
   number
+}
+
+fn written(known: Known) -> Text {
+  match known {
+    :text(text) => text
+    :number(number) if number.abs() < 0.0005 => "0"
+    :number(number) if number == number.round() => number.without_exponent()
+    :number(number) => ((number * 1000.0).round() / 1000.0).without_exponent()
+    else => panic("the types were checked")
+  }
 }
 
 fn operate(a: F64, symbol: Str, b: F64, token: Size) -> Known {

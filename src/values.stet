@@ -74,6 +74,14 @@ pub fn Value.show(self) -> Text {
   }
 }
 
+// Text stays as it is, and anything else is written as it's printed.
+pub fn Value.into_text(take self) -> Text {
+  match take self {
+    :text(text) => text
+    other => other.show()
+  }
+}
+
 // Returns a JSON string, with everything escaped that a terminal would act on.
 pub fn quoted(text: Str) -> Text {
   var escaped = ""
