@@ -28,6 +28,11 @@ pub fn parse(text: Str) -> Number? {
   }
 }
 
+// Returns the nearest float, or none if the number is too large for one.
+pub fn Number.float(self) -> F64? {
+  "{if @sign < 0 { "-" } else { "" }}0.{@digits}e{@exponent}".to_float()
+}
+
 // The digit that's worth 10^place, when the number is written out in full.
 spec fn digit_at(number: Number, place: Int) -> Int {
   index = number.exponent - 1 - place

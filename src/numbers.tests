@@ -42,3 +42,14 @@ test "a number's value doesn't depend on how it's written" (a: Spelling, b: Spel
     expect parse(a.text())?.compare(right) == (a.units - other.units).sign()
   }
 }
+
+test "a number's float is the nearest one to what was written" (
+  digits: Int,
+  dropped: u8,
+  exponent: i8,
+  is_extreme: Bool,
+) {
+  text =
+    "{digits / 10.pow(dropped % 19)}e{if is_extreme { Int(exponent) * 3 } else { exponent / 4 }}"
+  for each in samples + [text] { expect parse(each)?.float() == each.to_float() }
+}
