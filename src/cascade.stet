@@ -20,6 +20,7 @@ pub spec fn rule_rank(rules: [Rule], index: Int, feature: Feature, zoom: Zoom) -
 
 pub spec fn counts(rank: Rank) -> (Int, Int, Int) { (rank.layers, rank.attributes, rank.zooms) }
 
+// A declaration matches where its rule does and it has a value.
 pub spec fn matches(
   sheet: Stylesheet,
   declaration: Declaration,
@@ -27,9 +28,11 @@ pub spec fn matches(
   zoom: Zoom,
 ) -> Bool {
   rule_rank(sheet.rules, declaration.rule, feature, zoom) is not none
+    and declaration.has_value(feature, zoom)
 }
 
-// Both set the same property and match, and `a` has a higher rank, or the same one and is later.
+// Both set the same property and their rules match, `a` has a value, and it has a higher rank, or
+// the same one and is later.
 pub spec fn beats(
   rules: [Rule],
   a: Declaration,
@@ -39,7 +42,9 @@ pub spec fn beats(
 ) -> Bool {
   rank_a = rule_rank(rules, a.rule, feature, zoom) else return false
   rank_b = rule_rank(rules, b.rule, feature, zoom) else return false
-  a.property == b.property and (rank_a > rank_b or (rank_a == rank_b and a.offset > b.offset))
+  a.property == b.property
+    and a.has_value(feature, zoom)
+    and (rank_a > rank_b or (rank_a == rank_b and a.offset > b.offset))
 }
 
 pub spec fn wins(
@@ -81,8 +86,15 @@ fn rank_rule(rule: Rule, earlier: [Rank?], feature: Feature, zoom: Zoom) -> Rank
 // `declaration` is an index into the stylesheet's declarations.
 pub data Winner { declaration: Size, rank: Rank }
 
-// Each leader is one of the first `count` declarations, and none of those beats it.
-spec fn are_leaders(leaders: [Winner?], sheet: Stylesheet, ranks: [Rank?], count: Int) -> Bool {
+// Each leader is one of the first `count` declarations and has a value, and none of those beats it.
+spec fn are_leaders(
+  leaders: [Winner?],
+  sheet: Stylesheet,
+  ranks: [Rank?],
+  count: Int,
+  feature: Feature,
+  zoom: Zoom,
+) -> Bool {
   leaders.size == Property.all.size
     and ranks.size == sheet.rules.size
     and count <= sheet.declarations.size
@@ -91,29 +103,31 @@ spec fn are_leaders(leaders: [Winner?], sheet: Stylesheet, ranks: [Rank?], count
         leader.declaration < count
           and Int(sheet.declarations[leader.declaration].property) == slot
           and ranks[sheet.declarations[leader.declaration].rule] == leader.rank
+          and sheet.declarations[leader.declaration].has_value(feature, zoom)
       }
     }
     and every index in 0..count {
-      if ranks[sheet.declarations[index].rule] is some(rank) {
+      if ranks[sheet.declarations[index].rule] is some(rank)
+          and sheet.declarations[index].has_value(feature, zoom) {
         leaders[Int(sheet.declarations[index].property)] is some(leader)
           and (leader.rank > rank or (leader.rank == rank and leader.declaration >= index))
       }
     }
 }
 
-fn find_winners(sheet: Stylesheet, ranks: [Rank?]) -> List<Winner?> {
+fn find_winners(sheet: Stylesheet, ranks: [Rank?], feature: Feature, zoom: Zoom) -> List<Winner?> {
   require ranks.size == sheet.rules.size
-  claim are_leaders(result, sheet, ranks, sheet.declarations.size)
+  claim are_leaders(result, sheet, ranks, sheet.declarations.size, feature, zoom)
 
   var leaders = List.filled<Winner?>(Property.all.size, none)
   for index, declaration in sheet.declarations {
     // A tie replaces the leader, since the declarations are in the order of the text.
-    invariant are_leaders(leaders, sheet, ranks, index)
+    invariant are_leaders(leaders, sheet, ranks, index, feature, zoom)
 
     rank = ranks[declaration.rule] else continue
     slot = Int(declaration.property)
     if leaders[slot] is some(leader) and leader.rank > rank { continue }
-    leaders[slot] = Winner { declaration: index, rank }
+    if declaration.has_value(feature, zoom) { leaders[slot] = Winner { declaration: index, rank } }
   }
 
   leaders
@@ -133,7 +147,8 @@ pub fn run(sheet: Stylesheet, feature: Feature, zoom: Zoom) -> Outcome {
   }
 
   claim every declaration in sheet.declarations {
-    matches(sheet, declaration, feature, zoom) == (result.ranks[declaration.rule] is not none)
+    matches(sheet, declaration, feature, zoom)
+      == (result.ranks[declaration.rule] is not none and declaration.has_value(feature, zoom))
   }
 
   claim every index, declaration in sheet.declarations {
@@ -144,7 +159,7 @@ pub fn run(sheet: Stylesheet, feature: Feature, zoom: Zoom) -> Outcome {
   }
 
   ranks = rank_rules(sheet, feature, zoom)
-  winners = find_winners(sheet, ranks)
+  winners = find_winners(sheet, ranks, feature, zoom)
   Outcome { ranks, winners }
 }
 
@@ -160,7 +175,7 @@ pub spec fn is_drawn_as(sheet: Stylesheet, feature: Feature, zoom: Zoom, values:
       value is none or any declaration in sheet.declarations {
         Int(declaration.property) == slot
           and wins(sheet, declaration, feature, zoom)
-          and value == declaration.values[zoom]
+          and value == declaration.value(feature, zoom)
       }
     }
 }
@@ -171,7 +186,7 @@ pub fn resolve(sheet: Stylesheet, feature: Feature, zoom: Zoom) -> List<Text?> {
   claim never panics except [too_many_conditions]
   claim terminates
 
-  // A rule that matches allows the zoom, so its declarations have values there.
+  // A rule that matches allows the zoom, so its fixed declarations have values there.
   prove every index in 0..sheet.rules.size {
     if rule_rank(sheet.rules, index, feature, zoom) is not none {
       allows_zoom(sheet.rules, index, zoom)
@@ -180,8 +195,7 @@ pub fn resolve(sheet: Stylesheet, feature: Feature, zoom: Zoom) -> List<Text?> {
 
   run(sheet, feature, zoom).winners.map(found => {
     winner = try found
-    sheet.declarations[winner.declaration].values[zoom]
-      else panic("a declaration has a value at each zoom that its rule can match")
+    sheet.declarations[winner.declaration].value(feature, zoom) else panic("a winner has a value")
   })
 }
 

@@ -7,7 +7,12 @@ fn Stylesheet.rule(edit self, parent: Size?, take conditions: List<Condition>) -
 
 fn Stylesheet.set(edit self, rule: Size, property: Property, value: Str) {
   values = List.filled<Text?>(max_zoom + 1, Text(value))
-  @add_declaration(Declaration { offset: @declarations.size, rule, property, values })
+  @add_declaration(Declaration {
+    offset: @declarations.size,
+    rule,
+    property,
+    definition: :fixed(values),
+  })
 }
 
 fn value_of(sheet: Stylesheet, property: Property, layer: Str, zoom: Zoom) -> Text? {

@@ -2,41 +2,52 @@
 import colors
 import scan { Scanner }
 import ./expressions { Expression, Form, Function, Operation, Operator, Stop, Stops }
-import ./selector_parser { parse_comparison, parse_zoom }
+import ./readers { Reader }
+import ./selector_parser { parse_comparison, parse_name, parse_zoom }
 import ./source { syntax_error, value_error }
-import ./tokens { expected, next_offset, punctuation, word_bytes }
+import ./tokens { expected, name_bytes, next_offset, punctuation, word_bytes }
 import ./values { Value }
 
 const max_nesting = 200
 
-pub fn parse_expression(edit input: Scanner) -> Expression {
-  parse_relation(edit input) catch TooDeep(_) {
+// What has been seen in a value so far: the attributes that it names, and whether it has `zoom` or
+// a curve.
+pub data Notes { names: List<Text> = [], uses_zoom: Bool = false }
+
+pub fn parse_expression(edit input: Scanner) -> (Expression, Notes) {
+  var notes = Notes {}
+  expression = parse_relation(edit input, edit notes) catch TooDeep(_) {
     message = "an expression can't be nested more than {max_nesting} deep"
     fail syntax_error(next_offset(edit input), message)
   }
+
+  (expression, notes)
 }
 
-fn parse_relation(edit input: Scanner) -> Expression {
-  left = parse_sum(edit input)
+fn parse_relation(edit input: Scanner, edit notes: Notes) -> Expression {
+  left = parse_sum(edit input, edit notes)
   comparison = parse_comparison(edit input) else return left
-  Expression { offset: left.offset, form: :compare(left, comparison, parse_sum(edit input)) }
+  Expression {
+    offset: left.offset,
+    form: :compare(left, comparison, parse_sum(edit input, edit notes)),
+  }
 }
 
-fn parse_sum(edit input: Scanner) -> Expression {
-  first = parse_product(edit input)
+fn parse_sum(edit input: Scanner, edit notes: Notes) -> Expression {
+  first = parse_product(edit input, edit notes)
   var operations = List<Operation>()
   while eat_operator(edit input, [:add, :subtract]) is some((offset, operator)) {
-    operations.push(Operation { offset, operator, operand: parse_product(edit input) })
+    operations.push(Operation { offset, operator, operand: parse_product(edit input, edit notes) })
   }
 
   chain(first, operations)
 }
 
-fn parse_product(edit input: Scanner) -> Expression {
-  first = parse_operand(edit input)
+fn parse_product(edit input: Scanner, edit notes: Notes) -> Expression {
+  first = parse_operand(edit input, edit notes)
   var operations = List<Operation>()
   while eat_operator(edit input, [:multiply, :divide]) is some((offset, operator)) {
-    operations.push(Operation { offset, operator, operand: parse_operand(edit input) })
+    operations.push(Operation { offset, operator, operand: parse_operand(edit input, edit notes) })
   }
 
   chain(first, operations)
@@ -58,36 +69,44 @@ fn chain(take first: Expression, take operations: List<Operation>) -> Expression
   Expression { offset: first.offset, form: :arithmetic(first, operations) }
 }
 
-fn parse_operand(edit input: Scanner) -> Expression {
+fn parse_operand(edit input: Scanner, edit notes: Notes) -> Expression {
   max_depth max_nesting
 
   offset = next_offset(edit input)
-  Expression { offset, form: parse_form(edit input) }
+  Expression { offset, form: parse_form(edit input, edit notes) }
 }
 
-fn parse_form(edit input: Scanner) -> Form {
-  if input.eat_token("-") { return :negate(parse_operand(edit input)) }
-  if input.eat_keyword("zoom", word_bytes) { return :zoom }
+fn parse_form(edit input: Scanner, edit notes: Notes) -> Form {
+  if input.eat_token("-") { return :negate(parse_operand(edit input, edit notes)) }
+  if input.eat_keyword("zoom", word_bytes) {
+    notes.uses_zoom = true
+    return :zoom
+  }
+
   if input.eat_token("(") {
-    inner = parse_relation(edit input)
+    inner = parse_relation(edit input, edit notes)
     punctuation(edit input, ")")
     return take inner.form
   }
 
-  if tokens.is_at_letter(edit input) { return parse_word(edit input) }
+  if tokens.is_at_letter(edit input) { return parse_word(edit input, edit notes) }
 
   :literal(parse_literal(edit input))
 }
 
-fn parse_word(edit input: Scanner) -> Form {
+fn parse_word(edit input: Scanner, edit notes: Notes) -> Form {
   offset = next_offset(edit input)
   word = input.eat_word(word_bytes)
   if input.eat_token("(") {
     call: Form = match word {
-      "step" => :curve(:step, parse_stops(edit input))
-      "linear" => :curve(:smooth(1.0), parse_stops(edit input))
-      "exponential" => :curve(:smooth(parse_base(edit input)), parse_stops(edit input))
-      else => :call(function_named(word, offset), parse_arguments(edit input))
+      "step" => :curve(:step, parse_stops(edit input, edit notes))
+      "linear" => :curve(:smooth(1.0), parse_stops(edit input, edit notes))
+      "exponential" => :curve(:smooth(parse_base(edit input)), parse_stops(edit input, edit notes))
+      else => if Reader.from_name(word) is some(reader) {
+        :attribute(reader, parse_attribute_name(edit input, edit notes))
+      } else {
+        :call(function_named(word, offset), parse_arguments(edit input, edit notes))
+      }
     }
 
     punctuation(edit input, ")")
@@ -103,14 +122,26 @@ fn parse_word(edit input: Scanner) -> Form {
 
 fn function_named(word: Str, offset: Size) -> Function {
   Function.all.first_where(each => each.word == word) else {
-    known = "step, linear, exponential, " + Function.all.map(each => each.word).join(", ")
+    words = Function.all.map(each => each.word) + Reader.all.map(each => each.name)
+    known = "step, linear, exponential, " + words.join(", ")
     fail syntax_error(offset, "`{word}` isn't a function. The functions are {known}")
   }
 }
 
-fn parse_arguments(edit input: Scanner) -> List<Expression> {
-  var arguments: List<Expression> = [parse_relation(edit input)]
-  while input.eat_token(",") { arguments.push(parse_relation(edit input)) }
+fn parse_attribute_name(edit input: Scanner, edit notes: Notes) -> Text {
+  offset = next_offset(edit input)
+  if input.eat_keyword("zoom", name_bytes) {
+    fail syntax_error(offset, "an attribute that's called zoom needs double quotes")
+  }
+
+  name = parse_name(edit input, "an attribute's name")
+  notes.names.push(name)
+  name
+}
+
+fn parse_arguments(edit input: Scanner, edit notes: Notes) -> List<Expression> {
+  var arguments: List<Expression> = [parse_relation(edit input, edit notes)]
+  while input.eat_token(",") { arguments.push(parse_relation(edit input, edit notes)) }
   arguments
 }
 
@@ -129,7 +160,8 @@ fn parse_base(edit input: Scanner) -> F64 {
   base
 }
 
-fn parse_stops(edit input: Scanner) -> Stops {
+fn parse_stops(edit input: Scanner, edit notes: Notes) -> Stops {
+  notes.uses_zoom = true
   var stops = List<Stop>()
   while stops.is_empty() or input.eat_token(",") {
     offset = next_offset(edit input)
@@ -139,7 +171,7 @@ fn parse_stops(edit input: Scanner) -> Stops {
     }
 
     punctuation(edit input, ":")
-    stops.push(Stop { zoom, value: parse_relation(edit input) })
+    stops.push(Stop { zoom, value: parse_relation(edit input, edit notes) })
   }
 
   stops

@@ -1,4 +1,6 @@
-// Expressions: their types, and their values at a zoom.
+// Expressions: their types, and their values for a feature at a zoom.
+import ./features { Feature }
+import ./readers { Reader }
 import ./selectors { Comparison }
 import ./source { type_error, value_error }
 import ./values { Share, Type, Value }
@@ -10,6 +12,7 @@ pub data Expression { offset: Size, form: Form }
 pub type Form =
   | literal(Value)
   | zoom
+  | attribute(Reader, name: Text)
   | negate(Expression)
   | arithmetic(Expression, Operations)
   | compare(Expression, Comparison, Expression)
@@ -52,6 +55,7 @@ pub spec fn type_of(expression: Expression) -> Type? {
   match expression.form {
     :literal(value) => value.type_of()
     :zoom => :number
+    :attribute(reader, _) => reader.value_type
     :negate(operand) => if type_of(operand) == :number { :number } else { none }
     :arithmetic(first, operations) => {
       are_numbers = type_of(first) == :number
@@ -101,6 +105,7 @@ fn Expression.infer_type(self) -> Type {
   match @form {
     :literal(value) => value.type_of()
     :zoom => :number
+    :attribute(reader, _) => reader.value_type
     :negate(operand) => {
       operand.check_type(:number, "`-`")
       :number
@@ -194,7 +199,9 @@ fn Expression.blendable_type(self, user: Str) -> Type {
   found
 }
 
-pub fn Expression.evaluate(self, zoom: Zoom) -> Value {
+// Fails if there's no value. There's no feature when a declaration that reads no attribute is
+// loaded.
+pub fn Expression.evaluate(self, zoom: Zoom, feature: read Feature?) -> Value {
   proved require type_of(self) is not none
   claim if succeeds { result.type_of() == type_of(self) }
   claim never panics except [share_of, "deep recursion"]
@@ -203,38 +210,52 @@ pub fn Expression.evaluate(self, zoom: Zoom) -> Value {
   match @form {
     :literal(value) => value
     :zoom => :number(F64(zoom))
-    :negate(operand) => :number(-operand.number(zoom))
+    :attribute(reader, name) => {
+      if feature?.attributes.get(name) is some(found) and reader.read(found) is some(value) {
+        return value
+      }
+
+      fail value_error(@offset, "unreadable")
+    }
+    :negate(operand) => :number(-operand.number(zoom, feature))
     :arithmetic(first, operations) => {
-      var total = first.number(zoom)
-      for operation in operations { total = operation.apply(total, zoom) }
+      var total = first.number(zoom, feature)
+      for operation in operations { total = operation.apply(total, zoom, feature) }
       :number(total)
     }
     :compare(left, comparison, right) => {
-      (a, b) = (left.number(zoom), right.number(zoom))
+      (a, b) = (left.number(zoom, feature), right.number(zoom, feature))
       order = if a < b { -1 } else if a > b { 1 } else { 0 }
       :boolean(comparison.holds(order, 0))
     }
-    :call(function, arguments) => call(function, arguments, @offset, zoom)
-    :curve(curve, stops) => follow_curve(curve, stops, @offset, zoom)
+    :call(function, arguments) => call(function, arguments, @offset, zoom, feature)
+    :curve(curve, stops) => follow_curve(curve, stops, @offset, zoom, feature)
   }
 }
 
 // A curve is flat before its first stop and after its last.
-fn follow_curve(curve: Curve, stops: Stops, offset: Size, zoom: Zoom) -> Value {
+fn follow_curve(
+  curve: Curve,
+  stops: Stops,
+  offset: Size,
+  zoom: Zoom,
+  feature: read Feature?,
+) -> Value {
   spec common = type_of(stops[0].value)
   proved require common is not none and every stop in stops { type_of(stop.value) == common }
   proved require curve is :step or common is some(:number | :color)
   claim if succeeds { result.type_of() == common }
 
-  index = stops.find_last_where(stop => stop.zoom <= zoom) else return stops[0].value.evaluate(zoom)
+  index = stops.find_last_where(stop => stop.zoom <= zoom)
+    else return stops[0].value.evaluate(zoom, feature)
   from = stops[index]
   if curve is :smooth(base) and from.zoom < zoom and stops.get(index + 1) is some(to) {
     whole = finite(growth(base, to.zoom - from.zoom), offset, zoom)
     share = share_of(growth(base, zoom - from.zoom), whole)
-    return values.blend(from.value.evaluate(zoom), to.value.evaluate(zoom), share)
+    return values.blend(from.value.evaluate(zoom, feature), to.value.evaluate(zoom, feature), share)
   }
 
-  from.value.evaluate(zoom)
+  from.value.evaluate(zoom, feature)
 }
 
 // Returns 1 + base + base² + …, with a term for each level. Unlike the closed form, this stays
@@ -251,7 +272,13 @@ pub fn share_of(part: F64, whole: F64) -> Share {
   Share { part, whole }
 }
 
-fn call(function: Function, arguments: [Expression], offset: Size, zoom: Zoom) -> Value {
+fn call(
+  function: Function,
+  arguments: [Expression],
+  offset: Size,
+  zoom: Zoom,
+  feature: read Feature?,
+) -> Value {
   spec expected = type_of_call(function, arguments.map(each => type_of(each)))
   proved require expected is not none
   claim if succeeds { result.type_of() == expected }
@@ -259,17 +286,26 @@ fn call(function: Function, arguments: [Expression], offset: Size, zoom: Zoom) -
   match function {
     // Only the chosen branch is evaluated, so a condition can guard a division.
     :choose => {
-      branch = if arguments[0].evaluate(zoom) is :boolean(true) { 1 } else { 2 }
-      arguments[branch].evaluate(zoom)
+      branch = if arguments[0].evaluate(zoom, feature) is :boolean(true) { 1 } else { 2 }
+      arguments[branch].evaluate(zoom, feature)
     }
-    :min => :number(arguments[0].number(zoom).min_ignoring_nan(arguments[1].number(zoom)))
-    :max => :number(arguments[0].number(zoom).max_ignoring_nan(arguments[1].number(zoom)))
-    :power =>
-      :number(finite(arguments[0].number(zoom).pow(arguments[1].number(zoom)), offset, zoom))
-    :round => :number(arguments[0].number(zoom).round())
+    :min => :number(
+      arguments[0].number(zoom, feature).min_ignoring_nan(arguments[1].number(zoom, feature))
+    )
+    :max => :number(
+      arguments[0].number(zoom, feature).max_ignoring_nan(arguments[1].number(zoom, feature))
+    )
+    :power => :number(
+      finite(
+        arguments[0].number(zoom, feature).pow(arguments[1].number(zoom, feature)),
+        offset,
+        zoom,
+      )
+    )
+    :round => :number(arguments[0].number(zoom, feature).round())
     :mix => {
-      (from, to) = (arguments[0].evaluate(zoom), arguments[1].evaluate(zoom))
-      share = arguments[2].number(zoom)
+      (from, to) = (arguments[0].evaluate(zoom, feature), arguments[1].evaluate(zoom, feature))
+      share = arguments[2].number(zoom, feature)
       if not (0.0 <= values.rounded(share) <= 1.0) {
         found = "{Value.number(share).show()} at zoom {zoom}"
         fail value_error(
@@ -283,29 +319,36 @@ fn call(function: Function, arguments: [Expression], offset: Size, zoom: Zoom) -
     }
     :join => {
       var joined = ""
-      for argument in arguments { joined.add(argument.evaluate(zoom).into_text()) }
+      for argument in arguments { joined.add(argument.evaluate(zoom, feature).into_text()) }
       :text(joined)
     }
-    // All the arguments are evaluated, so that it hides no mistake.
+    :first if feature is not none => {
+      for argument in arguments[..arguments.size - 1] {
+        return argument.evaluate(zoom, feature) catch _ { continue }
+      }
+
+      arguments[arguments.size - 1].evaluate(zoom, feature)
+    }
+    // With no attribute to read, all the arguments are evaluated, so that it hides no mistake.
     :first => {
-      value = arguments[0].evaluate(zoom)
-      for argument in arguments[1..] { _ = argument.evaluate(zoom) }
+      value = arguments[0].evaluate(zoom, feature)
+      for argument in arguments[1..] { _ = argument.evaluate(zoom, feature) }
       value
     }
   }
 }
 
-fn Expression.number(self, zoom: Zoom) -> F64 {
+fn Expression.number(self, zoom: Zoom, feature: read Feature?) -> F64 {
   proved require type_of(self) == :number
 
-  :number(number) = @evaluate(zoom) else panic("the types were checked")
+  :number(number) = @evaluate(zoom, feature) else panic("the types were checked")
   number
 }
 
-fn Operation.apply(self, left: F64, zoom: Zoom) -> F64 {
+fn Operation.apply(self, left: F64, zoom: Zoom, feature: read Feature?) -> F64 {
   proved require type_of(@operand) == :number
 
-  right = @operand.number(zoom)
+  right = @operand.number(zoom, feature)
   if @operator is :divide and right == 0.0 {
     fail value_error(@offset, "this divides by zero at zoom {zoom}")
   }

@@ -9,9 +9,9 @@ import ./tokens
 fn at(zoom: Zoom, text: Str) -> Text {
   var input = tokens.start(text)
   {
-    expression = parse_expression(edit input)
+    (expression, _) = parse_expression(edit input)
     _ = expression.infer_type()
-    expression.evaluate(zoom).show()
+    expression.evaluate(zoom, none).show()
   } catch e {
     "{text[e.offset..]} <- {e.kind.title}: {e.message}"
   }
@@ -209,10 +209,10 @@ type Outcome = value(Known) | mistake(title: Text, offset: Size)
 fn outcome_of(text: Str, sort: Sort, zoom: Zoom) -> Outcome {
   var input = tokens.start(text)
   value = {
-    expression = parse_expression(edit input)
+    (expression, _) = parse_expression(edit input)
     if input.skip_to_token() is not none { fail tokens.expected(edit input, "the end") }
     expression.check_type(Type.all[Int(sort)], "the test")
-    expression.evaluate(zoom)
+    expression.evaluate(zoom, none)
   } catch e {
     return :mistake(e.kind.title, e.offset)
   }

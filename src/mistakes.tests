@@ -1,6 +1,7 @@
 // Draws valid stylesheets, puts one mistake at a drawn place in each, and expects it to be shown
 // there.
 import random
+import ./features { Feature }
 import ./layouts { lay_out }
 import ./parser
 import ./terms { Flaw, Known, Sort, Term, Writer }
@@ -165,8 +166,9 @@ fn syntax_flaw(token: Size) -> Flaw { Flaw { title: "syntax error", token } }
 test "a valid stylesheet loads, with values at just the zooms that each rule allows" (seed: u64) {
   var sample = draw_sample(seed)
   sheet = parser.parse(lay_out(edit sample.writer.rng, sample.writer.tokens).text)
+  feature = Feature { id: "1", layer: "road", attributes: Map() }
   expect sheet.declarations.map(
-    each => (each.property.word, each.values.map(value => value is not none))
+    each => (each.property.word, List.filled_by(23, zoom => each.value(feature, zoom) is not none))
   )
     == sample.sites.map(
       site => (site.setting.word, List.filled_by(23, zoom => site.zooms.has(zoom)))

@@ -77,6 +77,7 @@ pub fn judge(sheet: Stylesheet, features: [Feature]) -> List<Verdict> {
   claim terminates
 
   var verdicts = List.filled(sheet.declarations.size, Verdict.unmatched)
+  formulas = sheet.formulas()
   var first_with = Map<Profile, Size>()
   for index in 0..features.size {
     invariant every done in 0..index {
@@ -84,11 +85,11 @@ pub fn judge(sheet: Stylesheet, features: [Feature]) -> List<Verdict> {
     }
 
     invariant every seen, first in first_with {
-      first < index and describes(seen, sheet.rules, sheet.rules.size, features[first])
+      first < index and describes(seen, sheet, features[first])
     }
 
     // Most features of a real map look just like an earlier one, and so have nothing to add.
-    profile = profile_of(sheet, features[index])
+    profile = profile_of(sheet, formulas, features[index])
     if first_with.get(profile) is some(first) {
       prove every zoom in 0..=max_zoom { covers(verdicts, sheet, features[index], zoom) } by {
         covers_lookalike(verdicts, sheet, profile, features[first], features[index], zoom)
@@ -107,13 +108,13 @@ pub fn judge(sheet: Stylesheet, features: [Feature]) -> List<Verdict> {
 proof fn covers_lookalike(
   verdicts: [Verdict],
   sheet: Stylesheet,
-  profile: [(Int, Int)],
+  profile: Profile,
   a: Feature,
   b: Feature,
   zoom: Zoom,
 ) {
-  require describes(profile, sheet.rules, sheet.rules.size, a)
-  require describes(profile, sheet.rules, sheet.rules.size, b)
+  require describes(profile, sheet, a)
+  require describes(profile, sheet, b)
   require covers(verdicts, sheet, a, zoom)
   claim covers(verdicts, sheet, b, zoom)
 
@@ -147,6 +148,7 @@ fn observe(edit verdicts: List<Verdict>, sheet: Stylesheet, features: [Feature],
   outcome = cascade.run(sheet, features[scene.feature], scene.zoom)
   for index, declaration in sheet.declarations {
     rank = outcome.ranks[declaration.rule] else continue
+    if not declaration.has_value(features[scene.feature], scene.zoom) { continue }
     winner = outcome.winners[Int(declaration.property)] else panic("whatever matches has a winner")
     if winner.declaration == index {
       verdicts[index] = :needed(scene)

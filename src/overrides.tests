@@ -48,3 +48,15 @@ test "the example is the first place where the declaration loses" {
     winner: Winner { declaration: 1, rank: Rank { layers: 1, attributes: 0, zooms: 0 } },
   })
 }
+
+test "a fallback is needed if one feature lacks a value at one zoom" {
+  style = `#road { width: 1; width: number(lanes) * 6 - zoom }`
+  four = `{"id": "A", "layer": "road", "attributes": {"lanes": 4}}`
+  expect verdicts(style, "[{four}]") == "overridden needed"
+  expect verdicts(style, "[{four}, {four.replace("4", "3.5")}]") == "needed needed"
+}
+
+test "a declaration that never has a value where its rule matches is unmatched" {
+  expect verdicts(`* { label: "none"; label: text(name) }`) == "needed unmatched"
+  expect verdicts(`[zoom < 5] { width: first(number(kind), zoom - 5) }`) == "unmatched"
+}

@@ -2,11 +2,14 @@
 import scan { Scanner }
 import ./expression_parser { parse_expression }
 import ./expressions { Expression, share_of, type_of }
+import ./formulas { Formula }
 import ./properties { Property }
 import ./selector_parser { parse_selectors }
 import ./selectors { Selector }
 import ./source { syntax_error, value_error }
-import ./stylesheet { Declaration, Rule, Stylesheet, ValueByZoom, allows_zoom, points_into }
+import ./stylesheet {
+  Declaration, Definition, Rule, Stylesheet, ValueByZoom, allows_zoom, points_into,
+}
 import ./tokens { expected, name_bytes, next_offset, punctuation }
 import ./zooms { Zoom, max_zoom }
 
@@ -85,16 +88,17 @@ fn parse_declaration(edit input: Scanner, rule: OpenRule) -> Declaration {
 
   (offset, property) = parse_property(edit input)
   punctuation(edit input, ":")
-  expression = parse_expression(edit input)
+  (expression, notes) = parse_expression(edit input)
   if input.skip_to_token() != '}' { punctuation(edit input, ";") }
 
   expression.check_type(property.domain.value_type, property.word)
-  Declaration {
-    offset,
-    rule: rule.index,
-    property,
-    values: tabulate(expression, property, rule.zooms),
+  definition: Definition = if notes.names.is_empty() {
+    :fixed(tabulate(expression, property, rule.zooms))
+  } else {
+    :formula(Formula(expression, notes.uses_zoom))
   }
+
+  Declaration { offset, rule: rule.index, property, definition }
 }
 
 // Returns where the property's name starts, and the property.
@@ -126,7 +130,7 @@ fn tabulate(expression: Expression, property: Property, zooms: [Zoom]) -> ValueB
 
   var values = List.filled<Text?>(max_zoom + 1, none)
   for zoom in zooms {
-    value = expression.evaluate(zoom)
+    value = expression.evaluate(zoom, none)
     if not property.domain.accepts(value) {
       rule = "{property.word} must be {property.domain.description}"
       place = if expression.form is :literal(_) { "" } else { " at zoom {zoom}" }

@@ -1,10 +1,15 @@
+import ./features { Feature }
+
 // Returns the mistake, after the text that's left from its place.
 fn mistake(text: Str) -> Text {
   _ = parse(text) catch e { return "{text[e.offset..]} <- {e.kind.title}: {e.message}" }
   "no mistake"
 }
 
-fn value_of(declaration: Str) -> Text? { parse("* \{ {declaration} }").declarations[0].values[0] }
+fn value_of(declaration: Str) -> Text? {
+  feature = Feature { id: "1", layer: "road", attributes: Map() }
+  parse("* \{ {declaration} }").declarations[0].value(feature, 0)
+}
 
 test "rules nest, and a declaration may follow a nested rule" {
   sheet = parse(`#a { [b] { width: 1 } color: red; * {} } #c, #d { /* none */ } // end`)

@@ -1,13 +1,16 @@
 // Tells when two features look the same to a stylesheet, so that only one has to be checked.
 import ./cascade { rule_rank }
 import ./features { Feature }
+import ./formulas { ZoomSet }
 import ./selectors { best_rank }
-import ./stylesheet { Rule, Stylesheet }
-import ./zooms { Zoom }
+import ./stylesheet { Rule, Stylesheet, are_formulas }
+import ./zooms { Zoom, max_zoom }
 
-// The selectors that a feature fits, leaving out the rules that are nested in one that it doesn't.
-// Each is given by its rule's index and its own.
-pub type Profile = List<(Int, Int)>
+// `selectors` are those that a feature fits, leaving out the rules that are nested in one that it
+// doesn't. Each is given by its rule's index and its own. `formulas` are the declarations in the
+// rules that it fits that read attributes, by index, with the zooms at which each has a value. The
+// values themselves decide nothing, so features with different names can share a profile.
+pub data Profile { selectors: List<(Int, Int)>, formulas: List<(Size, ZoomSet)> }
 
 spec fn fits_rule(rules: [Rule], index: Int, feature: Feature) -> Bool {
   decreases index
@@ -25,41 +28,73 @@ spec fn reaches(rules: [Rule], rule: Rule, feature: Feature) -> Bool {
   if rule.parent is some(parent) { fits_rule(rules, parent, feature) } else { true }
 }
 
-// `profile` is right about the first `count` rules.
-pub spec fn describes(profile: [(Int, Int)], rules: [Rule], count: Int, feature: Feature) -> Bool {
+// `selectors` is right about the first `count` rules.
+spec fn are_fitted(selectors: [(Int, Int)], rules: [Rule], count: Int, feature: Feature) -> Bool {
   count <= rules.size and every index in 0..count {
     every position, selector in rules[index].selectors {
-      profile.has((index, position))
+      selectors.has((index, position))
         == (reaches(rules, rules[index], feature) and selector.fits(feature))
     }
   }
 }
 
-pub fn profile_of(sheet: Stylesheet, feature: Feature) -> Profile {
-  claim describes(result, sheet.rules, sheet.rules.size, feature)
+// The entry says at just which zooms its declaration has a value.
+spec fn is_true_of(entry: (Size, ZoomSet), sheet: Stylesheet, feature: Feature) -> Bool {
+  entry.0 < sheet.declarations.size and every zoom in 0..=max_zoom {
+    entry.1[zoom] == sheet.declarations[entry.0].has_value(feature, zoom)
+  }
+}
 
-  var profile: Profile = [], fitted = List<Bool>()
+pub spec fn describes(profile: Profile, sheet: Stylesheet, feature: Feature) -> Bool {
+  are_fitted(profile.selectors, sheet.rules, sheet.rules.size, feature)
+    and every entry in profile.formulas { is_true_of(entry, sheet, feature) }
+    and every index, declaration in sheet.declarations {
+      if declaration.definition is :formula(_)
+          and fits_rule(sheet.rules, declaration.rule, feature) {
+        any entry in profile.formulas { entry.0 == index }
+      }
+    }
+}
+
+pub fn profile_of(sheet: Stylesheet, formulas: [Size], feature: Feature) -> Profile {
+  proved require are_formulas(formulas, sheet)
+  claim describes(result, sheet, feature)
+
+  var selectors = List<(Int, Int)>(), fitted = List<Bool>()
   for index, rule in sheet.rules {
     invariant fitted.size == index
     invariant every done, fits in fitted { fits == fits_rule(sheet.rules, done, feature) }
-    invariant every entry in profile { entry.0 < index }
+    invariant every entry in selectors { entry.0 < index }
 
     // A parent comes before its children, so each rule is settled when the loop reaches it.
-    invariant describes(profile, sheet.rules, index, feature)
+    invariant are_fitted(selectors, sheet.rules, index, feature)
 
     is_reached = if rule.parent is some(parent) { fitted[parent] } else { true }
-    fitted.push(is_reached and add_selectors(edit profile, index, rule, feature))
+    fitted.push(is_reached and add_selectors(edit selectors, index, rule, feature))
+  }
+
+  var profile = Profile { selectors, formulas: [] }
+  for index in formulas {
+    declaration = sheet.declarations[index]
+    if fitted[declaration.rule] and declaration.definition is :formula(formula) {
+      profile.formulas.push((index, formula.zooms_with_value(declaration.property.domain, feature)))
+    }
   }
 
   profile
 }
 
 // Returns whether the feature fits any of the rule's selectors.
-fn add_selectors(edit profile: Profile, index: Int, rule: Rule, feature: Feature) -> Bool {
+fn add_selectors(
+  edit selectors: List<(Int, Int)>,
+  index: Int,
+  rule: Rule,
+  feature: Feature,
+) -> Bool {
   claim result == any selector in rule.selectors { selector.fits(feature) }
   claim every entry: (Int, Int) {
-    profile.has(entry)
-      == ((old profile).has(entry)
+    selectors.has(entry)
+      == ((old selectors).has(entry)
         or (entry.0 == index
           and 0 <= entry.1 < rule.selectors.size
           and rule.selectors[entry.1].fits(feature)))
@@ -68,7 +103,7 @@ fn add_selectors(edit profile: Profile, index: Int, rule: Rule, feature: Feature
   var fits_any = false
   for position, selector in rule.selectors {
     if selector.fits(feature) {
-      profile.push((index, position))
+      selectors.push((index, position))
       fits_any = true
     }
   }
@@ -78,14 +113,14 @@ fn add_selectors(edit profile: Profile, index: Int, rule: Rule, feature: Feature
 
 pub proof fn same_profile_same_rank(
   sheet: Stylesheet,
-  profile: [(Int, Int)],
+  profile: Profile,
   a: Feature,
   b: Feature,
   index: Int,
   zoom: Zoom,
 ) {
-  require describes(profile, sheet.rules, sheet.rules.size, a)
-  require describes(profile, sheet.rules, sheet.rules.size, b)
+  require describes(profile, sheet, a)
+  require describes(profile, sheet, b)
   require 0 <= index < sheet.rules.size
   decreases index
   claim rule_rank(sheet.rules, index, a, zoom) == rule_rank(sheet.rules, index, b, zoom)

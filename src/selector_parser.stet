@@ -33,7 +33,7 @@ fn parse_selector(edit input: Scanner) -> Selector {
   Selector { conditions }
 }
 
-fn parse_name(edit input: Scanner, wanted: Str) -> Text {
+pub fn parse_name(edit input: Scanner, wanted: Str) -> Text {
   if tokens.string(edit input) is some(quoted) { return quoted }
 
   name = input.eat_word(name_bytes)

@@ -1,4 +1,6 @@
 // A stylesheet that has been read: its rules and its declarations, each in the order of the text.
+import ./features { Feature }
+import ./formulas { Formula }
 import ./properties { Property }
 import ./selectors { Selector }
 import ./zooms { Zoom, max_zoom }
@@ -10,8 +12,25 @@ pub data Rule { parent: Size?, selectors: List<Selector> }
 // A value as it's printed at each zoom, or none at a zoom that the rule's selectors exclude.
 pub type ValueByZoom = List<Text?> where it.size == max_zoom + 1
 
+// A value that reads no attribute is worked out as it's loaded.
+pub type Definition = fixed(ValueByZoom) | formula(Formula)
+
 // `offset` is where the declaration starts in the text, and `rule` is the index of its rule.
-pub data Declaration { offset: Size, rule: Size, property: Property, values: ValueByZoom }
+pub data Declaration { offset: Size, rule: Size, property: Property, definition: Definition }
+
+// This is for a zoom that the declaration's rule allows, where a fixed value is always there.
+pub fn Declaration.has_value(self, feature: Feature, zoom: Zoom) -> Bool {
+  :formula(formula) = @definition else return true
+  formula.value(@property.domain, feature, zoom) is not none
+}
+
+// Returns the value as it's printed.
+pub fn Declaration.value(self, feature: Feature, zoom: Zoom) -> Text? {
+  match @definition {
+    :fixed(values) => values[zoom]
+    :formula(formula) => formula.value(@property.domain, feature, zoom)?.show()
+  }
+}
 
 // The rule's conditions on the zoom hold, and so do those that it inherits.
 pub spec fn allows_zoom(rules: [Rule], index: Int, zoom: Zoom) -> Bool {
@@ -26,10 +45,11 @@ pub spec fn allows_zoom(rules: [Rule], index: Int, zoom: Zoom) -> Bool {
     }
 }
 
-// The declaration has a value wherever its rule could match.
+// A declaration that reads no attribute has a value wherever its rule could match.
 pub spec fn has_its_values(declaration: Declaration, rules: [Rule]) -> Bool {
+  :fixed(values) = declaration.definition else return true
   every zoom in 0..=max_zoom {
-    if allows_zoom(rules, declaration.rule, zoom) { declaration.values[zoom] is not none }
+    if allows_zoom(rules, declaration.rule, zoom) { values[zoom] is not none }
   }
 }
 
@@ -54,6 +74,25 @@ pub spec fn points_into(sheet: Stylesheet, text: [u8]) -> Bool {
 }
 
 pub fn Stylesheet.new() -> Stylesheet { Stylesheet {} }
+
+// `indexes` has those of all the declarations that read attributes.
+pub spec fn are_formulas(indexes: [Size], sheet: Stylesheet) -> Bool {
+  every index in indexes { index < sheet.declarations.size }
+    and every index, declaration in sheet.declarations {
+      if declaration.definition is :formula(_) { indexes.has(index) }
+    }
+}
+
+pub fn Stylesheet.formulas(self) -> List<Size> {
+  claim are_formulas(result, self)
+
+  var indexes = List<Size>()
+  for index, declaration in @declarations {
+    if declaration.definition is :formula(_) { indexes.push(index) }
+  }
+
+  indexes
+}
 
 // Returns the new rule's index.
 pub fn Stylesheet.add_rule(edit self, take rule: Rule) -> Size {

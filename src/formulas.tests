@@ -1,0 +1,67 @@
+import ./features
+import ./parser
+
+const attributes = `{"two": 2, "bad": "2;3", "name:en": "Ring", "zoom": 7, "ref-2": "round"}`
+
+// Returns the declaration's value as it's printed.
+fn at(zoom: Zoom, declaration: Str) -> Text? {
+  feature = features.parse("[\{\"id\": 1, \"layer\": \"a\", \"attributes\": {attributes}}]")[0]
+  parser.parse("* \{ {declaration} }").declarations[0].value(feature, zoom)
+}
+
+// Returns the mistake, after the text that's left from its place.
+fn mistake(declaration: Str) -> Text {
+  text = "* \{ {declaration}"
+  _ = parser.parse(text + " }") catch e {
+    return "{text[e.offset..]} <- {e.kind.title}: {e.message}"
+  }
+
+  "no mistake"
+}
+
+test "an attribute is named as in a selector" {
+  expect at(0, `label: join(text("name:en"), text( ref-2 ), number("zoom"))`) == `"Ringround7"`
+  expect mistake("width: number(zoom)")
+    == "zoom) <- syntax error: an attribute that's called zoom needs double quotes"
+  expect mistake("label: text()")
+    == ") <- syntax error: expected an attribute's name, but found `)`"
+  expect mistake("label: text(name:en)") == ":en) <- syntax error: expected `)`, but found `:`"
+}
+
+test "whatever needs a missing value has none" {
+  missing = each("number(bad)", "number(gone)")
+  for value in ["X", "-X", "0 * X", "min(1, X)", "if(X > 0, 1, 1)", "mix(1, X, 0)", "first(X, X)"] {
+    expect at(0, "width: {value.replace("X", missing)}") is none
+  }
+
+  expect at(0, "label: join(1, {missing})") is none
+}
+
+test "`if` needs only the chosen branch, and a curve only the stops that it uses" {
+  expect at(0, "width: if(number(two) = 2, 1, number(bad))") == "1"
+  for (start, expected) in [("step(", "- - - 1 1 3 3 - -"), ("linear(", "- - - 1 2 3 - - -")] {
+    curve = "width: {start}1: number(bad), 3: 1, 5: 3, 7: number(bad))"
+    expect List.filled_by(9, zoom => at(zoom, curve) else "-").join(" ") == expected
+  }
+}
+
+test "a value error gives no value, and `first` passes over it" {
+  error = each("1 / 0", "pow(10, 999)", "mix(0, 1, number(two))", "2 / (number(two) - 2)")
+  expect at(0, "width: number(two) + {error}") is none
+  expect at(0, "width: first({error}, number(bad), number(two), {error})") == "2"
+  expect at(0, "width: if(true, first({error}, 5), number(gone))") == "5"
+}
+
+test "a result outside the property's range gives no value, and `first` doesn't see that" {
+  for declaration in [
+    "width: first(-number(two), 1)",
+    "opacity: number(two)",
+    "z-index: number(two) / 3",
+    `cap: text("name:en")`,
+  ] {
+    expect at(0, declaration) is none
+  }
+
+  expect at(0, "cap: text(ref-2)") == `"round"`
+  expect at(0, "opacity: 1 + number(two) / 10000") == "1"
+}
