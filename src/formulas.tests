@@ -65,3 +65,31 @@ test "a result outside the property's range gives no value, and `first` doesn't 
   expect at(0, "cap: text(ref-2)") == `"round"`
   expect at(0, "opacity: 1 + number(two) / 10000") == "1"
 }
+
+test "a curve or a number that's written wrongly has no value, if an attribute is read" {
+  huge = "9".repeat(400)
+  for error in [
+    huge,
+    "linear(5: 1, 5: 2)",
+    "step(0: 1, 23: 2)",
+    "step(-1: 1, 2.5: 2)",
+    "exponential(0, 0: 1)",
+    "exponential({huge}, 0: 1)",
+  ] {
+    expect mistake("width: {error}").contains("<- value error")
+    expect mistake("width: if(true, 1, {error}) + ?").contains("<- value error")
+    for zoom in 0..=22 {
+      expect at(zoom, "width: {error} + number(two)") is none
+      expect at(zoom, "width: first(number(bad), {error}, 4)") == "4"
+    }
+  }
+
+  expect at(0, "width: step(0: first(step(1: 1, 0: 1), number(two)))") == "2"
+}
+
+test "its syntax and its types are still checked" {
+  expect mistake("width: step(5: number(two), 5: red)").starts_with("red) <- type error")
+  expect mistake("label: exponential(0, 0: text(two))").starts_with("text(two)) <- type error")
+  expect mistake(`width: step(0: number(two), "5": 1)`).starts_with(`"5": 1) <- type error`)
+  expect mistake("width: step(23: number(two), 5 1)").starts_with("1) <- syntax error")
+}
