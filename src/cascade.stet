@@ -47,15 +47,26 @@ pub spec fn beats(
     and (rank_a > rank_b or (rank_a == rank_b and a.offset > b.offset))
 }
 
+// The declaration's rule matches and nothing beats it, so it wins if it has a value.
+pub spec fn is_unbeaten(
+  sheet: Stylesheet,
+  declaration: Declaration,
+  feature: Feature,
+  zoom: Zoom,
+) -> Bool {
+  rule_rank(sheet.rules, declaration.rule, feature, zoom) is not none
+    and every other in sheet.declarations {
+      not beats(sheet.rules, other, declaration, feature, zoom)
+    }
+}
+
 pub spec fn wins(
   sheet: Stylesheet,
   declaration: Declaration,
   feature: Feature,
   zoom: Zoom,
 ) -> Bool {
-  matches(sheet, declaration, feature, zoom) and every other in sheet.declarations {
-    not beats(sheet.rules, other, declaration, feature, zoom)
-  }
+  matches(sheet, declaration, feature, zoom) and is_unbeaten(sheet, declaration, feature, zoom)
 }
 
 spec fn are_ranks(ranks: [Rank?], rules: [Rule], feature: Feature, zoom: Zoom) -> Bool {

@@ -5,14 +5,18 @@ import ./properties { Domain }
 import ./values { Value }
 import ./zooms { Zoom, max_zoom }
 
-// `uses_zoom` says that the expression has `zoom` or a curve in it.
-pub type Formula { expression: Expression, uses_zoom: Bool }
+// `names` are the expression's attributes, and `uses_zoom` says that it has `zoom` or a curve.
+pub type Formula { expression: Expression, pub readonly names: List<Text>, uses_zoom: Bool }
   claim type_of(@expression) is not none
 
-pub fn Formula.new(take expression: Expression, uses_zoom: Bool) -> Formula {
+pub fn Formula.new(
+  take expression: Expression,
+  take names: List<Text>,
+  uses_zoom: Bool,
+) -> Formula {
   proved require type_of(expression) is not none
 
-  Formula { expression, uses_zoom }
+  Formula { expression, names, uses_zoom }
 }
 
 // Returns none for whatever would be a value error in a declaration that reads no attribute.

@@ -68,13 +68,17 @@ fn load_features(file: cli.File) -> List<Feature> {
 fn run(command: Command) -> u8 {
   match command {
     :resolve(stylesheet_file, features_file, options) => {
-      (_, sheet) = load_stylesheet(stylesheet_file)
+      (file, sheet) = load_stylesheet(stylesheet_file)
       all_features = load_features(features_file)
       io.with_stdout(
         add => for feature in all_features {
           add(report.drawing_properties(sheet, feature, options.zoom))
         }
       )
+
+      for line in report.warning_lines(file, sheet, all_features, options.zoom) {
+        io.print_error(line)
+      }
 
       0
     }

@@ -81,6 +81,26 @@ test "check lists what's unmatched only if it's asked to" with scenarios {
   })
 }
 
+test "resolve warns of bad data in the stylesheet's order, and check doesn't" with scenarios {
+  bad = List.filled(1200, `{"id": "a b", "layer": "road", "attributes": {"lanes": "many"}}`)
+  expected = `
+    s:1:5: warning: dash has no value for 1,200 features, first "a b" (road)
+    s:2:11: warning: z-index has no value for 1 feature, first 7 (river)
+
+    `
+
+  with_tool(() => {
+    write_file("s", "* \{ dash: number(lanes) }\n #river \{ z-index: number(lanes) }")
+    write_file(
+      "f",
+      `[{"id": 7, "layer": "river", "attributes": {"lanes": 0.5}}, ` + bad.join(",") + "]",
+    )
+    result = run_command("resolve s f -z 0")
+    expect result.exit_code == 0 and result.stderr == expected
+    expect run_command("check s f").stderr == ""
+  })
+}
+
 const town_style: [u8] = embed "../examples/town.style"
 const town_features: [u8] = embed "../examples/town.json"
 

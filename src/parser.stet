@@ -95,7 +95,7 @@ fn parse_declaration(edit input: Scanner, rule: OpenRule) -> Declaration {
   definition: Definition = if notes.names.is_empty() {
     :fixed(tabulate(expression, property, rule.zooms))
   } else {
-    :formula(Formula(expression, notes.uses_zoom))
+    :formula(Formula(expression, notes.names, notes.uses_zoom))
   }
 
   Declaration { offset, rule: rule.index, property, definition }

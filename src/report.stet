@@ -7,6 +7,7 @@ import ./selectors { too_many_conditions }
 import ./source { Place, SourceFile, column_at, line_at }
 import ./stylesheet { Declaration, Stylesheet, points_into }
 import ./values { quoted }
+import ./warnings
 import ./zooms { Zoom }
 
 // Returns a line that names the feature, and an indented one for each property that's set.
@@ -20,6 +21,33 @@ pub fn drawing_properties(sheet: Stylesheet, feature: Feature, zoom: Zoom) -> Te
   }
 
   lines
+}
+
+// Returns a line for each declaration that some feature counts against.
+pub fn warning_lines(
+  file: SourceFile,
+  sheet: Stylesheet,
+  features: [Feature],
+  zoom: Zoom,
+) -> List<Text> {
+  proved require points_into(sheet, file.text)
+
+  tallies = warnings.tally(sheet, features, zoom)
+  places = source.places(file.text, sheet.declarations.map(declaration => declaration.offset))
+  var lines = List<Text>()
+  for index, declaration in sheet.declarations {
+    first = tallies[index].first else continue
+    lines.push(
+      warning(file.name, places[index], declaration.property, tallies[index].count, features[first])
+    )
+  }
+
+  lines
+}
+
+fn warning(file_name: Str, place: Place, property: Property, count: Size, first: Feature) -> Text {
+  counted = count.with_noun("feature", "features")
+  "{file_name}:{place.show()}: warning: {property.word} has no value for {counted}, first {describe(first)}"
 }
 
 // Each entry is the lines about one declaration.

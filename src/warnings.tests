@@ -1,0 +1,39 @@
+import ./features
+import ./parser
+
+const roads = `
+  [{"id": "A", "layer": "road", "attributes": {"lanes": 2, "name": "Ring"}},
+   {"id": "B", "layer": "road", "attributes": {"lanes": "2;3"}},
+   {"id": "C", "layer": "road", "attributes": {"lanes": null}},
+   {"id": "D", "layer": "road", "attributes": {"lanes": -1, "name": "Mall"}}]
+  `
+
+fn counts(style: Str, zoom: Zoom = 0) -> List<Size> {
+  tally(parser.parse(style), features.parse(roads), zoom).map(each => each.count)
+}
+
+test "a bad value counts, but a missing one doesn't" {
+  expect tally(parser.parse(`* { width: 1; width: number(lanes) }`), features.parse(roads), 0)
+    == [Tally {}, Tally { count: 2, first: 1 }]
+}
+
+test "a declaration counts only where it would have won" {
+  expect counts(`* { width: number(lanes); width: 1 }`) == [0, 0]
+  expect counts(`* { width: number(lanes) } [name] { width: 1 }`) == [1, 0]
+  expect counts(`#road { width: number(lanes) } [name] { width: 1 }`) == [2, 0]
+  expect counts(`#rail { width: number(lanes) } * { dash: number(lanes); width: 1 }`) == [0, 2, 0]
+}
+
+test "one that has no value doesn't hide another" {
+  expect counts(`* { width: number(lanes); width: number(lanes) - 3 }`) == [2, 3]
+}
+
+test "the feature needs every attribute that's named, even one that isn't used" {
+  expect counts(`* { width: if(true, number(lanes), number(name)) }`) == [1]
+  expect counts(`* { width: first(number(lanes), number(gone)) }`) == [0]
+}
+
+test "only the zoom that's asked for counts" {
+  expect [0, 1, 4].map(zoom => counts(`[zoom > 0] { width: number(lanes) + 1 - zoom }`, zoom)[0])
+    == [0, 2, 3]
+}
