@@ -227,3 +227,211 @@ test "a reader that goes away ends the tool with 141" with scenarios {
     expect process.wait_for_exit(1m) == 141
   })
 }
+
+fn expect_run(command: Str, style: Str, features: Str, expected: CommandResult) {
+  with_tool(() => {
+    write_file("a.style", style)
+    write_file("f.json", features)
+    expect run_command(command) == expected
+  })
+}
+
+test "labels fall back from one name to another" with scenarios {
+  style = `
+    #peak {
+      label-color: black;
+      label: first(text("name:en"), text(name), text(ref));
+      [ele] { label: join(text(name), " ", round(number(ele) / 0.3048), " ft") }
+      icon: "peak";
+    }
+
+    `
+  features = `
+    [
+    {"id": "A", "layer": "peak", "attributes": {"name": "Zugspitze", "ele": "2962"}},
+    {"id": "B", "layer": "peak", "attributes": {"name": "Cervino", "name:en": "Matterhorn"}},
+    {"id": "C", "layer": "peak", "attributes": {"ref": 7.5, "ele": 100}},
+    {"id": "D", "layer": "peak", "attributes": {"name": ""}},
+    {"id": "E", "layer": "peak", "attributes": {"name": null}}
+    ]
+
+    `
+  stdout = `
+    A (peak)
+      icon: "peak"
+      label: "Zugspitze 9718 ft"
+      label-color: #000000
+    B (peak)
+      icon: "peak"
+      label: "Matterhorn"
+      label-color: #000000
+    C (peak)
+      icon: "peak"
+      label: "7.5"
+      label-color: #000000
+    D (peak)
+      icon: "peak"
+      label: ""
+      label-color: #000000
+    E (peak)
+      icon: "peak"
+      label-color: #000000
+
+    `
+
+  expect_run("resolve a.style f.json --zoom 12", style, features, CommandResult { stdout })
+}
+
+test "a width goes by lanes, where they can be read" with scenarios {
+  style = `
+    #road {
+      width: 1;
+      width: number(lanes) * linear(10: 1, 18: 2);
+      [lanes > 1] { cap: "round" }
+    }
+
+    `
+  features = `
+    [
+    {"id": "A", "layer": "road", "attributes": {"lanes": 2}},
+    {"id": "B", "layer": "road", "attributes": {"lanes": "2;3"}},
+    {"id": "C", "layer": "road", "attributes": {"lanes": "03"}},
+    {"id": "D", "layer": "road", "attributes": {}},
+    {"id": "E", "layer": "road", "attributes": {"lanes": -1}}
+    ]
+
+    `
+  stdout = `
+    A (road)
+      width: 3
+      cap: "round"
+    B (road)
+      width: 1
+    C (road)
+      width: 4.5
+    D (road)
+      width: 1
+    E (road)
+      width: 1
+
+    `
+  stderr = "a.style:3:3: warning: width has no value for 2 features, first B (road)\n"
+
+  expect_run("resolve a.style f.json --zoom 14", style, features, CommandResult { stdout, stderr })
+}
+
+test "each way to read an attribute, on patchy data" with scenarios {
+  style = `
+    #route {
+      color: first(color(colour), #888);
+      dash: first(12 / number(trips), 99);
+      width: linear(10: 2, 12: number(tracks));
+      z-index: number(level);
+      label: if(zoom < 12, text(night), text(name));
+    }
+
+    `
+  features = `
+    [
+    {"id": "U1", "layer": "route", "attributes": {"colour": "#F80", "trips": 8, "level": "-1", "night": true}},
+    {"id": "U2", "layer": "route", "attributes": {"colour": "Blue", "trips": 0, "level": 1.5, "name": "Ring"}},
+    {"id": "U3", "layer": "route", "attributes": {"colour": "f80"}}
+    ]
+
+    `
+  stdout = `
+    U1 (route)
+      z-index: -1
+      color: #ff8800
+      width: 2
+      dash: 1.5
+      label: "true"
+    U2 (route)
+      color: #0000ff
+      width: 2
+      dash: 99
+    U3 (route)
+      color: #888888
+      width: 2
+      dash: 99
+
+    `
+  stderr = "a.style:5:3: warning: z-index has no value for 1 feature, first U2 (route)\n"
+
+  expect_run("resolve a.style f.json --zoom 10", style, features, CommandResult { stdout, stderr })
+}
+
+test "a fallback that one feature needs at one zoom isn't overridden" with scenarios {
+  style = `
+    #road {
+      width: 1;
+      width: number(lanes) * 6 - zoom;
+    }
+
+    `
+  features = `
+    [
+    {"id": "A", "layer": "road", "attributes": {"lanes": 4}},
+    {"id": "B", "layer": "road", "attributes": {"lanes": 3.5}},
+    {"id": "C", "layer": "road", "attributes": {"lanes": 6}}
+    ]
+
+    `
+  stdout = `
+    2 declarations: 0 overridden, 0 unmatched
+
+    `
+
+  expect_run("check a.style f.json", style, features, CommandResult { stdout })
+}
+
+test "check's examples are where a declaration has a value" with scenarios {
+  style = `
+    #road {
+      width: zoom - number(from);
+      width: 2;
+      label: text(name);
+      label: text(ref);
+      icon: text(shield);
+    }
+
+    `
+  features = `
+    [
+    {"id": "A", "layer": "road", "attributes": {"ref": "A1"}},
+    {"id": "B", "layer": "road", "attributes": {"name": "Ring", "ref": "B2", "from": 5}}
+    ]
+
+    `
+  stdout = `
+    a.style:2:3: overridden: width loses everywhere it matches
+      for B (road) at zoom 5, the one at 3:3 comes later with the same rank, 1,0,0
+    a.style:4:3: overridden: label loses everywhere it matches
+      for B (road) at zoom 0, the one at 5:3 comes later with the same rank, 1,0,0
+    a.style:6:3: unmatched: icon matches no feature at any zoom
+    5 declarations: 2 overridden, 1 unmatched
+
+    `
+
+  expect_run("check a.style f.json --unmatched", style, features, CommandResult {
+    exit_code: 1,
+    stdout,
+  })
+}
+
+test "types are checked whatever a declaration reads, and `first` hides no mistake" with scenarios {
+  with_tool(() => {
+    write_file("f", "[]")
+    for (style, start) in [
+      (`#road { label: number(lanes) }`, "s:1:16: type error"),
+      (`#road { width: first(1 / zoom, 2) }`, "s:1:24: value error"),
+      (`#road { width: first(number(lanes), text(lanes)) }`, "s:1:37: type error"),
+    ] {
+      write_file("s", style)
+      for command in ["resolve s f --zoom 5", "check s f"] {
+        result = run_command(command)
+        expect result.exit_code == 2 and result.stdout == "" and result.stderr.starts_with(start)
+      }
+    }
+  })
+}
