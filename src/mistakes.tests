@@ -242,6 +242,42 @@ test "a value of the wrong type, or out of range at one of its zooms, is shown w
   }
 }
 
+test "a value that reads an attribute has only its types checked, and then agrees with the model" (
+  seed: u64,
+  has_slips: Bool,
+) {
+  var sample = Sample { writer: Writer { rng: random.new(seed), slips: 0.0, reads: true } }
+  setting = sample.writer.pick(Setting.all)
+  sample.writer.tokens = ["*", "\{", Text(setting.word), ":"]
+  if has_slips { sample.writer.slips = 0.1 }
+
+  var term = sample.writer.term(setting.sort, 3)
+  while not sample.writer.tokens.any(
+    token => token.cut('(') is ("text" | "number" | "color", some(_))
+  ) {
+    sample.writer.tokens.truncate(4)
+    term = sample.writer.term(setting.sort, sample.writer.rng.below(4))
+  }
+
+  sample.writer.tokens.push("}")
+  flaw = setting.flaw(term, [])
+  sample.expect_flaw(flaw)
+  if flaw is not none { return }
+
+  style = sample.writer.tokens.join(" ")
+  declaration = parser.parse(style).declarations[0]
+  feature = features.parse(`[{"id": 1, "layer": "a", "attributes": ` + terms.attributes + "}]")[0]
+  for zoom in 0..=22 {
+    expected: Text? = match term.value_if_any(zoom) {
+      some(:text(text)) => "\"{text}\""
+      some(known) if setting.allows(known) => terms.written(known)
+      else => none
+    }
+
+    expect (style, declaration.value(feature, zoom)) == (style, expected)
+  }
+}
+
 test "a stylesheet that's cut short is shown at its end, or at the brace that's left open" (
   seed: u64,
 ) {

@@ -1,5 +1,5 @@
-// Compares both reports with a slow model that's written from README.md. The model multiplies
-// nested selectors out, and calls none of the program's code.
+// Compares the reports and the warnings with a slow model that's written from README.md. The model
+// multiplies nested selectors out, and calls none of the program's code.
 import random
 import ./features { parse }
 import ./layouts { Layout, lay_out }
@@ -30,13 +30,25 @@ data Pick { layer: Layer, filters: [Filter; 2] }
 type Setting = width | dash
 type Kind = main | side
 type Lanes = Int where 1 <= it <= 4
-data Thing { id: u8, is_road: Bool, kind: Kind?, lanes: Lanes? }
+
+// No selector looks at a span, so things that fit the same ones can still differ in their values.
+type Span = known(Lanes) | garbled
+data Thing { id: u8, is_road: Bool, kind: Kind?, lanes: Lanes?, span: Span? }
+
+// What's added to 100 * piece, to make a declaration's value.
+table Source | text: Str {
+  fixed      | "zoom"
+  span       | "number(span)"
+  fading     | "if(zoom < number(span) * 7, zoom, -999999)"
+  either     | "first(number(span), 6 / (number(lanes) - 1))"
+  late       | "step(0: number(lanes), 15: 0)"
+}
 
 // Each step is one piece of the stylesheet.
-type Step = open(Pick, Pick?) | close | set(Setting) | set_both
+type Step = open(Pick, Pick?) | close | set(Setting) | set_both | set_from(Setting, Source)
 
-// A chain has one selector from each enclosing rule. The value is 100 * piece + zoom.
-data Written { piece: Int, setting: Setting, chains: List<List<Pick>> }
+// A chain has one selector from each enclosing rule.
+data Written { piece: Int, setting: Setting, source: Source, chains: List<List<Pick>> }
 
 data Model { pieces: List<Text>, written: List<Written> }
 
@@ -62,6 +74,25 @@ fn Pick.fits(self, thing: Thing, zoom: Int) -> Bool {
     })
 }
 
+fn Written.value(self, thing: Thing, zoom: Int) -> Int? {
+  span: Int? = if thing.span is some(:known(number)) { number } else { none }
+  added: Int? = match @source {
+    :fixed => zoom
+    :span => span
+    :fading => if span is some(number) and zoom < number * 7 { zoom } else { none }
+    :either if span is none and thing.lanes is some(lanes) and lanes > 1 => 6 / (lanes - 1)
+    :either => span
+    :late => if zoom < 15 { thing.lanes } else { 0 }
+  }
+
+  @piece * 100 + try added
+}
+
+fn Source.has_its_attributes(self, thing: Thing) -> Bool {
+  (thing.span is not none or not @text.contains("span"))
+    and (thing.lanes is not none or not @text.contains("lanes"))
+}
+
 fn Thing.layer(self) -> Str {
   if @is_road { "road" } else { "river" }
 }
@@ -71,7 +102,13 @@ fn Thing.name(self) -> Text { "{@id} ({@layer()})" }
 fn Thing.json(self) -> Text {
   kind = @kind.map(kind => "\"{kind.name}\"") else "null"
   lanes = @lanes.map(lanes => "{lanes}") else "null"
-  attributes = "\{\"kind\": {kind}, \"lanes\": {lanes}}"
+  span: Text = match @span {
+    some(:known(number)) => "\"{number}\""
+    some(:garbled) => `"2;3"`
+    none => "null"
+  }
+
+  attributes = "\{\"kind\": {kind}, \"lanes\": {lanes}, \"span\": {span}}"
   "\{\"id\": {@id}, \"layer\": \"{@layer()}\", \"attributes\": {attributes}}"
 }
 
@@ -90,8 +127,9 @@ fn build(steps: [Step]) -> Model {
         model.pieces.push("}")
         _ = open.pop()
       }
-      :set(setting) => model.set(setting, chains)
-      :set_both => for setting in Setting.all { model.set(setting, chains) }
+      :set(setting) => model.set(setting, :fixed, chains)
+      :set_from(setting, source) => model.set(setting, source, chains)
+      :set_both => for setting in Setting.all { model.set(setting, :fixed, chains) }
     }
   }
 
@@ -99,16 +137,24 @@ fn build(steps: [Step]) -> Model {
   model
 }
 
-fn Model.set(edit self, setting: Setting, take chains: List<List<Pick>>) {
+fn Model.set(edit self, setting: Setting, source: Source, take chains: List<List<Pick>>) {
   piece = @pieces.size
-  @pieces.push("{setting.name}: {piece}00 + zoom;")
-  @written.push(Written { piece, setting, chains })
+  @pieces.push("{setting.name}: {piece}00 + {source.text};")
+  @written.push(Written { piece, setting, source, chains })
 }
 
-// Returns (layers, attributes, zooms, piece) for each chain that matches, lowest first.
-fn Model.entries(self, setting: Setting, thing: Thing, zoom: Int) -> List<(Int, Int, Int, Int)> {
+// Returns (layers, attributes, zooms, piece) for each chain that matches, lowest first. The
+// declaration at the piece `excused` is taken to have a value.
+fn Model.entries(
+  self,
+  setting: Setting,
+  thing: Thing,
+  zoom: Int,
+  excused: Int? = none,
+) -> List<(Int, Int, Int, Int)> {
   var entries = List<(Int, Int, Int, Int)>()
   for each in @written {
+    if each.value(thing, zoom) is none and each.piece != excused { continue }
     for chain in each.chains {
       if each.setting != setting or not chain.all(pick => pick.fits(thing, zoom)) { continue }
       filters = chain.flat_map(pick => pick.filters.filter(filter => filter is not :nothing))
@@ -128,12 +174,26 @@ fn Model.drawn(self, things: [Thing]) -> Text {
       text.add("{thing.name()}\n")
       for setting in Setting.all {
         winner = @entries(setting, thing, zoom).last() else continue
-        text.add("  {setting.name}: {winner.3 * 100 + zoom}\n")
+        value = @written.first_where(each => each.piece == winner.3)?.value(thing, zoom)
+        text.add("  {setting.name}: {value else panic("it matched")}\n")
       }
     }
   }
 
   text
+}
+
+fn Model.warnings(self, things: [Thing], places: [Text], zoom: Int) -> List<Text> {
+  @written.filter_map(each => {
+    counted = things.filter(
+      thing => each.value(thing, zoom) is none
+        and each.source.has_its_attributes(thing)
+        and @entries(each.setting, thing, zoom, each.piece).last()?.3 == each.piece
+    )
+    first = try counted.first()
+    count = if counted.size == 1 { "1 feature" } else { "{counted.size} features" }
+    "s:{places[each.piece]}: warning: {each.setting.name} has no value for {count}, first {first.name()}"
+  })
 }
 
 fn Model.laid_out(self, seed: u64) -> Layout {
@@ -238,6 +298,19 @@ test "resolve agrees with the model at every zoom" (
 ) {
   model = build(steps)
   expect really_drawn(model.laid_out(seed).text, things) == model.drawn(things)
+}
+
+test "the warnings agree with the model" (
+  steps: List<Step>,
+  things: List<Thing>,
+  zoom: Zoom,
+  seed: u64,
+) {
+  model = build(steps)
+  layout = model.laid_out(seed)
+  file = SourceFile { name: "s", text: layout.text }
+  expect warning_lines(file, parser.parse(layout.text), read_things(things), zoom)
+    == model.warnings(things, layout.places, zoom)
 }
 
 test "check agrees with the model" (steps: List<Step>, things: List<Thing>, seed: u64) {

@@ -13,6 +13,7 @@ pub data Term { start: Size, shape: Shape }
 pub type Shape =
   | literal(Known)
   | zoom
+  | reading(Sort, Known?)
   | negate(Term)
   | binary(Term, symbol: Text, token: Size, Term)
   | call(name: Text, List<Term>)
@@ -22,7 +23,11 @@ pub type Shape =
 pub data Flaw { title: Text, token: Size }
 
 // `slips` is the chance that a term has the wrong type, or a call the wrong number of arguments.
-pub data Writer { rng: Rng, slips: F64, tokens: List<Text> = [] }
+// If `reads` is set, a term may read `attributes`.
+pub data Writer { rng: Rng, slips: F64, reads: Bool = false, tokens: List<Text> = [] }
+
+pub const attributes =
+  `{"half": 0.5, "level": "-03", "huge": 1e400, "ref": "2;3", "tint": "Navy", "lit": true}`
 
 const comparisons: List<Text> = ["=", "!=", "<", "<=", ">", ">="]
 
@@ -88,6 +93,10 @@ fn Writer.operand(edit self, sort: Sort, depth: Int) -> Shape {
 
 fn Writer.leaf(edit self, sort: Sort) -> Shape {
   (token, shape): (Text, Shape) = match sort {
+    :number | :color | :text if @reads and @rng.chance(0.4) => {
+      (call, known) = @pick(readings(sort))
+      (call, :reading(sort, known))
+    }
     :number if @rng.chance(0.3) => ("zoom", :zoom)
     :number => {
       number = @pick([0.0, 0.1, 0.25, 0.5, 0.75, 1.0, 1.0004, 2.0, 2.5, 3.0, 10.0, 1e200])
@@ -111,6 +120,25 @@ fn Writer.leaf(edit self, sort: Sort) -> Shape {
 
   @tokens.push(token)
   shape
+}
+
+fn readings(sort: Sort) -> List<(Text, Known?)> {
+  match sort {
+    :number => [
+      ("number(half)", :number(0.5)),
+      (`number("half")`, :number(0.5)),
+      ("number(level)", :number(-3.0)),
+      ("number(huge)", none),
+      ("number(ref)", none),
+    ]
+    :color => [("color(tint)", :color([0, 0, 128, 255])), ("color(ref)", none)]
+    else => [
+      ("text(level)", :text("-03")),
+      ("text(half)", :text("0.5")),
+      ("text(lit)", :text("true")),
+      ("text(gone)", none),
+    ]
+  }
 }
 
 fn Writer.call(edit self, name: Str, sorts: [Sort], depth: Int) -> Shape {
@@ -153,6 +181,7 @@ pub fn Term.must_be(self, sorts: [Sort]) -> Sort fails Flaw {
     :literal(:color(_)) => :color
     :literal(:text(_)) => :text
     :literal(:truth(_)) => :truth
+    :reading(sort, _) => sort
     :negate(operand) => operand.must_be([:number])
     :binary(left, symbol, _, right) => {
       for side in [left, right] { _ = side.must_be([:number]) }
@@ -192,45 +221,51 @@ pub fn Term.must_be(self, sorts: [Sort]) -> Sort fails Flaw {
   found
 }
 
-pub fn Term.value(self, zoom: Int) -> Known fails Flaw {
+// `reads` says that the declaration reads an attribute. Then a flaw means that there's no value.
+pub fn Term.value(self, zoom: Int, reads: Bool = false) -> Known fails Flaw {
   match @shape {
     :literal(known) => known
     :zoom => :number(F64(zoom))
-    :negate(operand) => :number(-operand.number(zoom))
+    :reading(_, known) => known else fail Flaw { title: "no value", token: @start }
+    :negate(operand) => :number(-operand.number(zoom, reads))
     :binary(left, symbol, token, right) =>
-      operate(left.number(zoom), symbol, right.number(zoom), token)
+      operate(left.number(zoom, reads), symbol, right.number(zoom, reads), token)
     :call(name, arguments) => match (name[..], arguments[..]) {
-      ("round", [a]) => :number(a.number(zoom).round())
-      ("min", [a, b]) => :number(min(a.number(zoom), b.number(zoom)))
-      ("max", [a, b]) => :number(max(a.number(zoom), b.number(zoom)))
-      ("pow", [a, b]) => finite(a.number(zoom).pow(b.number(zoom)), @start)
-      ("if", [condition, a, b]) => if condition.value(zoom) == :truth(true) {
-        a.value(zoom)
+      ("round", [a]) => :number(a.number(zoom, reads).round())
+      ("min", [a, b]) => :number(min(a.number(zoom, reads), b.number(zoom, reads)))
+      ("max", [a, b]) => :number(max(a.number(zoom, reads), b.number(zoom, reads)))
+      ("pow", [a, b]) => finite(a.number(zoom, reads).pow(b.number(zoom, reads)), @start)
+      ("if", [condition, a, b]) => if condition.value(zoom, reads) == :truth(true) {
+        a.value(zoom, reads)
       } else {
-        b.value(zoom)
+        b.value(zoom, reads)
       }
       ("mix", [a, b, last]) => {
-        (from, to, share) = (a.value(zoom), b.value(zoom), last.number(zoom))
+        (from, to, share) = (a.value(zoom, reads), b.value(zoom, reads), last.number(zoom, reads))
         if share <= -0.0005 or share >= 1.0005 {
           fail Flaw { title: "value error", token: last.start }
         }
 
         mix(from, to, share.clamp(0.0, 1.0), 1.0)
       }
-      ("join", _) => :text(arguments.map(each => written(each.value(zoom))).join(""))
-      ("first", _) => arguments.map(each => each.value(zoom))[0]
+      ("join", _) => :text(arguments.map(each => written(each.value(zoom, reads))).join(""))
+      ("first", _) if reads => {
+        found = arguments.filter_map(each => each.value_if_any(zoom))
+        found.first() else fail Flaw { title: "no value", token: @start }
+      }
+      ("first", _) => arguments.map(each => each.value(zoom, reads))[0]
       else => panic("the types were checked")
     }
     :curve(base, zooms, values) => {
       passed = zooms.count(stop => stop <= zoom)
-      from = values[max(passed - 1, 0)].value(zoom)
+      from = values[max(passed - 1, 0)].value(zoom, reads)
       ratio = base else return from
       if passed == 0 or passed == zooms.size or zooms.has(zoom) { return from }
 
       changes = List.filled_by(zooms[passed] - zooms[passed - 1], level => ratio.powi(level))
       mix(
         from,
-        values[passed].value(zoom),
+        values[passed].value(zoom, reads),
         changes[..zoom - zooms[passed - 1]].sum(),
         changes.sum(),
       )
@@ -238,18 +273,24 @@ pub fn Term.value(self, zoom: Int) -> Known fails Flaw {
   }
 }
 
-fn Term.number(self, zoom: Int) -> F64 {
-  :number(number) = @value(zoom) else panic("the types were checked")
+pub fn Term.value_if_any(self, zoom: Int) -> Known? {
+  @value(zoom, true) catch _ { return none }
+}
+
+fn Term.number(self, zoom: Int, reads: Bool) -> F64 {
+  :number(number) = @value(zoom, reads) else panic("the types were checked")
   number
 }
 
-fn written(known: Known) -> Text {
+pub fn written(known: Known) -> Text {
   match known {
     :text(text) => text
     :number(number) if number.abs() < 0.0005 => "0"
     :number(number) if number == number.round() => number.without_exponent()
     :number(number) => ((number * 1000.0).round() / 1000.0).without_exponent()
-    else => panic("the types were checked")
+    :color(channels) =>
+      "#" + channels[..if channels[3] == 255 { 3 } else { 4 }].map(each => each.hex(2)).join("")
+    :truth(truth) => "{truth}"
   }
 }
 
