@@ -30,6 +30,16 @@ pub fn parse(text: Str) -> Number? {
 
 // Returns the nearest float, or none if the number is too large for one.
 pub fn Number.float(self) -> F64? {
+  // Most are short whole numbers, which a float holds exactly.
+  if @digits.size <= @exponent <= 15 {
+    var whole = 0.0
+    for place in 0..@exponent {
+      whole = whole * 10.0 + F64(Int(@digits.get(place) else '0') - '0')
+    }
+
+    return F64(@sign) * whole
+  }
+
   "{if @sign < 0 { "-" } else { "" }}0.{@digits}e{@exponent}".to_float()
 }
 
