@@ -36,7 +36,29 @@ timeout 60 "$PROGRAM" resolve style features --zoom 10 > out
 [ "$(grep -c '^  width: 5$' out)" = 100000 ]
 [ "$(grep -c '^  dash: 2$' out)" = 49999 ]
 
-echo '[{"id": 1, "layer": "a"}]' > one
+# 100,000 features with their own names and lengths, and 200 declarations that read them. Only the
+# last feature has lanes that can't be read, so of the 50 fixed widths, only its kind's is needed.
+awk 'BEGIN {
+  printf "["
+  for (i = 0; i < 100000; i++) {
+    printf "%s{\"id\": %d, \"layer\": \"road\", \"attributes\": {\"kind\": %d, ", (i ? "," : ""), i, i % 50
+    printf "\"name\": \"Street %d\", \"length\": %d.5, \"lanes\": \"%s\"}}\n", i, i, (i < 99999 ? 2 : "2;3")
+  }
+  print "]"
+}' > features
+awk 'BEGIN {
+  for (kind = 0; kind < 50; kind++) {
+    print "#road[kind = " kind "] { width: 1; width: number(lanes) * linear(0: 0, 20: 10);"
+    print "  label: text(name); [zoom > 9] { label: join(text(name), \", \", number(length)) } }"
+  }
+}' > style
+expect_summary style features '200 declarations: 49 overridden, 0 unmatched'
+timeout 60 "$PROGRAM" resolve style features --zoom 10 > out 2> err
+[ "$(grep -c '^  width: 10$' out)" = 99999 ]
+[ "$(grep -c '^  label: "Street \([0-9]*\), \1.5"$' out)" = 100000 ]
+[ "$(cat err)" = 'style:99:30: warning: width has no value for 1 feature, first 99999 (road)' ]
+
+echo '[{"id": 1, "layer": "a", "attributes": {"lanes": 3}}]' > one
 
 # 200,000 declarations on one line.
 awk 'BEGIN { printf "#a{"; for (i = 0; i < 200000; i++) printf "width:1;"; print "}" }' > style
@@ -59,3 +81,8 @@ awk 'BEGIN {
 }' > style
 expect_summary style one '2 declarations: 1 overridden, 0 unmatched'
 "$PROGRAM" resolve style one --zoom 7 | grep -qx '  width: 7'
+
+# The same with an attribute at the bottom, so that it's worked out after the files have loaded.
+sed 's/zoom/number(lanes)/' style > deep
+expect_summary deep one '2 declarations: 1 overridden, 0 unmatched'
+"$PROGRAM" resolve deep one --zoom 7 | grep -qx '  width: 3'
