@@ -217,7 +217,7 @@ fn Expression.blendable_type(self, user: Str) -> Type {
 pub fn Expression.evaluate(self, zoom: Zoom, feature: read Feature?) -> Value {
   proved require type_of(self) is not none
   claim if succeeds { result.type_of() == type_of(self) }
-  claim never panics except [share_of, "deep recursion"]
+  claim never panics except ["deep recursion"]
   claim terminates
 
   match @form {
@@ -264,8 +264,8 @@ fn follow_curve(
     else return stops[0].value.evaluate(zoom, feature)
   from = stops[index]
   if curve is :smooth(base) and from.zoom < zoom and stops.get(index + 1) is some(to) {
-    whole = finite(growth(base, to.zoom - from.zoom), offset, zoom)
-    share = share_of(growth(base, zoom - from.zoom), whole)
+    share = share_of(growth(base, zoom - from.zoom), growth(base, to.zoom - from.zoom))
+      else fail no_finite_value(offset, zoom)
     return values.blend(from.value.evaluate(zoom, feature), to.value.evaluate(zoom, feature), share)
   }
 
@@ -280,10 +280,10 @@ fn growth(base: F64, levels: Int) -> F64 {
   total
 }
 
-// The prover can't follow `powi`, so this is the one fact about evaluation that's left to tests.
-pub fn share_of(part: F64, whole: F64) -> Share {
-  if not (0.0 <= part / whole <= 1.0) { panic("growth over fewer levels is no larger") }
-  Share { part, whole }
+// Returns none if the growth overflowed. Tests show that the share is otherwise always from 0 to 1,
+// but the prover can't follow `powi`.
+fn share_of(part: F64, whole: F64) -> Share? {
+  if whole.is_finite() and 0.0 <= part / whole <= 1.0 { Share { part, whole } } else { none }
 }
 
 fn call(
@@ -378,9 +378,10 @@ fn Operation.apply(self, left: F64, zoom: Zoom, feature: read Feature?) -> F64 {
 }
 
 fn finite(number: F64, offset: Size, zoom: Zoom) -> F64 {
-  if not number.is_finite() {
-    fail value_error(offset, "this has no finite value at zoom {zoom}")
-  }
-
+  if not number.is_finite() { fail no_finite_value(offset, zoom) }
   number
+}
+
+fn no_finite_value(offset: Size, zoom: Zoom) -> source.Mistake {
+  value_error(offset, "this has no finite value at zoom {zoom}")
 }

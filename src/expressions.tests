@@ -176,7 +176,7 @@ test "an exponential curve without its base is told that it needs one" {
     == "{stops} <- syntax error: expected a base, such as 1.5, before the stops"
 }
 
-// This is what `share_of` takes for granted, with the bases where floats are likeliest to break it.
+// `share_of` refuses nothing but an overflow, even with the bases that are hardest on floats.
 test "any base gives a value between the stops, unless its growth is too large" {
   base = each(
     F64.from_bits(1),

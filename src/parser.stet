@@ -1,7 +1,7 @@
 // Reads a whole stylesheet, and checks every declaration in it. It fails at the first mistake.
 import scan { Scanner }
 import ./expression_parser { parse_expression }
-import ./expressions { Expression, share_of, type_of }
+import ./expressions { Expression, type_of }
 import ./formulas { Formula }
 import ./properties { Property }
 import ./selector_parser { parse_selectors }
@@ -123,7 +123,7 @@ fn parse_property(edit input: Scanner) -> (Size, Property) {
 // Every value is worked out now, so that a mistake shows up whichever zoom is asked for.
 fn tabulate(expression: Expression, property: Property, zooms: [Zoom]) -> ValueByZoom {
   proved require type_of(expression) is not none
-  claim never panics except [share_of, "deep recursion"]
+  claim never panics except ["deep recursion"]
   claim if succeeds {
     every zoom in zooms { result[zoom] is not none }
   }
