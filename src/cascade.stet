@@ -2,7 +2,7 @@
 import ./features { Feature }
 import ./properties { Property }
 import ./selectors { Rank, best_rank, too_many_conditions }
-import ./stylesheet { Declaration, Rule, Stylesheet, allows_zoom }
+import ./stylesheet { Declaration, Rule, Stylesheet, allows_zoom, holds, is_defined }
 import ./zooms { Zoom }
 
 // A rule matches if one of its selectors does and its parent does. Its rank is then that of its
@@ -28,7 +28,7 @@ pub spec fn matches(
   zoom: Zoom,
 ) -> Bool {
   rule_rank(sheet.rules, declaration.rule, feature, zoom) is not none
-    and declaration.has_value(feature, zoom)
+    and is_defined(declaration, feature, zoom)
 }
 
 // Both set the same property and their rules match, `a` has a value, and it has a higher rank, or
@@ -43,7 +43,7 @@ pub spec fn beats(
   rank_a = rule_rank(rules, a.rule, feature, zoom) else return false
   rank_b = rule_rank(rules, b.rule, feature, zoom) else return false
   a.property == b.property
-    and a.has_value(feature, zoom)
+    and is_defined(a, feature, zoom)
     and (rank_a > rank_b or (rank_a == rank_b and a.offset > b.offset))
 }
 
@@ -114,12 +114,12 @@ spec fn are_leaders(
         leader.declaration < count
           and Int(sheet.declarations[leader.declaration].property) == slot
           and ranks[sheet.declarations[leader.declaration].rule] == leader.rank
-          and sheet.declarations[leader.declaration].has_value(feature, zoom)
+          and is_defined(sheet.declarations[leader.declaration], feature, zoom)
       }
     }
     and every index in 0..count {
       if ranks[sheet.declarations[index].rule] is some(rank)
-          and sheet.declarations[index].has_value(feature, zoom) {
+          and is_defined(sheet.declarations[index], feature, zoom) {
         leaders[Int(sheet.declarations[index].property)] is some(leader)
           and (leader.rank > rank or (leader.rank == rank and leader.declaration >= index))
       }
@@ -147,7 +147,13 @@ fn find_winners(sheet: Stylesheet, ranks: [Rank?], feature: Feature, zoom: Zoom)
 // `ranks` has an item for each rule, and `winners` has one for each of `Property.all`.
 pub data Outcome { ranks: List<Rank?>, winners: List<Winner?> }
 
+pub spec fn is_outcome(outcome: Outcome, sheet: Stylesheet, feature: Feature, zoom: Zoom) -> Bool {
+  are_ranks(outcome.ranks, sheet.rules, feature, zoom)
+    and are_leaders(outcome.winners, sheet, outcome.ranks, sheet.declarations.size, feature, zoom)
+}
+
 pub fn run(sheet: Stylesheet, feature: Feature, zoom: Zoom) -> Outcome {
+  claim is_outcome(result, sheet, feature, zoom)
   claim result.ranks.size == sheet.rules.size and result.winners.size == Property.all.size
   claim every slot, found in result.winners {
     if found is some(winner) {
@@ -159,7 +165,7 @@ pub fn run(sheet: Stylesheet, feature: Feature, zoom: Zoom) -> Outcome {
 
   claim every declaration in sheet.declarations {
     matches(sheet, declaration, feature, zoom)
-      == (result.ranks[declaration.rule] is not none and declaration.has_value(feature, zoom))
+      == (result.ranks[declaration.rule] is not none and is_defined(declaration, feature, zoom))
   }
 
   claim every index, declaration in sheet.declarations {
@@ -194,7 +200,7 @@ pub spec fn is_drawn_as(sheet: Stylesheet, feature: Feature, zoom: Zoom, values:
 // Returns the value of each property in `Property.all`, or none if no declaration of it matches.
 pub fn resolve(sheet: Stylesheet, feature: Feature, zoom: Zoom) -> List<Text?> {
   claim is_drawn_as(sheet, feature, zoom, result)
-  claim never panics except [too_many_conditions]
+  claim never panics except [too_many_conditions, "deep recursion"]
   claim terminates
 
   // A rule that matches allows the zoom, so its fixed declarations have values there.
@@ -217,7 +223,7 @@ pub proof fn winner_is_unique(
   feature: Feature,
   zoom: Zoom,
 ) {
-  require sheet.declarations.has(a) and sheet.declarations.has(b) and a.property == b.property
+  require holds(sheet, a) and holds(sheet, b) and a.property == b.property
   require wins(sheet, a, feature, zoom) and wins(sheet, b, feature, zoom)
-  claim a == b
+  claim identical(a, b)
 }

@@ -3,7 +3,7 @@ import ./cascade { Winner, is_drawn_as, matches, wins }
 import ./features { Feature }
 import ./profiles { Profile, describes, profile_of }
 import ./selectors { Rank, too_many_conditions }
-import ./stylesheet { Declaration, Stylesheet }
+import ./stylesheet { Declaration, Stylesheet, holds }
 import ./zooms { Zoom, max_zoom }
 
 // One feature, by its index, at one zoom.
@@ -73,7 +73,7 @@ pub fn judge(sheet: Stylesheet, features: [Feature]) -> List<Verdict> {
   }
 
   claim are_justified(result, sheet, features)
-  claim never panics except [too_many_conditions]
+  claim never panics except [too_many_conditions, "deep recursion"]
   claim terminates
 
   var verdicts = List.filled(sheet.declarations.size, Verdict.unmatched)
@@ -118,10 +118,11 @@ proof fn covers_lookalike(
   require covers(verdicts, sheet, a, zoom)
   claim covers(verdicts, sheet, b, zoom)
 
-  prove every index in 0..sheet.rules.size {
-    cascade.rule_rank(sheet.rules, index, a, zoom) == cascade.rule_rank(sheet.rules, index, b, zoom)
+  prove every index, declaration in sheet.declarations {
+    matches(sheet, declaration, a, zoom) == matches(sheet, declaration, b, zoom)
+      and wins(sheet, declaration, a, zoom) == wins(sheet, declaration, b, zoom)
   } by {
-    profiles.same_profile_same_rank(sheet, profile, a, b, index, zoom)
+    profiles.same_profile_same_fate(sheet, profile, a, b, index, zoom)
   }
 }
 
@@ -162,9 +163,9 @@ fn observe(edit verdicts: List<Verdict>, sheet: Stylesheet, features: [Feature],
 pub spec fn is_pruned(pruned: Stylesheet, sheet: Stylesheet, verdicts: [Verdict]) -> Bool {
   identical(pruned.rules, sheet.rules)
     and verdicts.size == sheet.declarations.size
-    and every declaration in pruned.declarations { sheet.declarations.has(declaration) }
+    and every declaration in pruned.declarations { holds(sheet, declaration) }
     and every index, declaration in sheet.declarations {
-      if verdicts[index] is :needed(_) { pruned.declarations.has(declaration) }
+      if verdicts[index] is :needed(_) { holds(pruned, declaration) }
     }
 }
 

@@ -1,9 +1,9 @@
 // Tells when two features look the same to a stylesheet, so that only one has to be checked.
-import ./cascade { rule_rank }
+import ./cascade { beats, matches, rule_rank, wins }
 import ./features { Feature }
 import ./formulas { ZoomSet }
 import ./selectors { best_rank }
-import ./stylesheet { Rule, Stylesheet, are_formulas }
+import ./stylesheet { Rule, Stylesheet, are_formulas, is_defined }
 import ./zooms { Zoom, max_zoom }
 
 // `selectors` are those that a feature fits, leaving out the rules that are nested in one that it
@@ -41,7 +41,7 @@ spec fn are_fitted(selectors: [(Int, Int)], rules: [Rule], count: Int, feature: 
 // The entry says at just which zooms its declaration has a value.
 spec fn is_true_of(entry: (Size, ZoomSet), sheet: Stylesheet, feature: Feature) -> Bool {
   entry.0 < sheet.declarations.size and every zoom in 0..=max_zoom {
-    entry.1[zoom] == sheet.declarations[entry.0].has_value(feature, zoom)
+    entry.1[zoom] == is_defined(sheet.declarations[entry.0], feature, zoom)
   }
 }
 
@@ -111,7 +111,7 @@ fn add_selectors(
   fits_any
 }
 
-pub proof fn same_profile_same_rank(
+proof fn same_profile_same_rank(
   sheet: Stylesheet,
   profile: Profile,
   a: Feature,
@@ -130,4 +130,46 @@ pub proof fn same_profile_same_rank(
 
   rule = sheet.rules[index]
   if rule.parent is some(parent) { same_profile_same_rank(sheet, profile, a, b, parent, zoom) }
+}
+
+proof fn same_profile_same_match(
+  sheet: Stylesheet,
+  profile: Profile,
+  a: Feature,
+  b: Feature,
+  index: Int,
+  zoom: Zoom,
+) {
+  require describes(profile, sheet, a) and describes(profile, sheet, b)
+  require 0 <= index < sheet.declarations.size
+  claim matches(sheet, sheet.declarations[index], a, zoom)
+    == matches(sheet, sheet.declarations[index], b, zoom)
+
+  same_profile_same_rank(sheet, profile, a, b, sheet.declarations[index].rule, zoom)
+}
+
+pub proof fn same_profile_same_fate(
+  sheet: Stylesheet,
+  profile: Profile,
+  a: Feature,
+  b: Feature,
+  index: Int,
+  zoom: Zoom,
+) {
+  require describes(profile, sheet, a) and describes(profile, sheet, b)
+  require 0 <= index < sheet.declarations.size
+
+  spec declaration = sheet.declarations[index]
+  claim matches(sheet, declaration, a, zoom) == matches(sheet, declaration, b, zoom)
+  claim wins(sheet, declaration, a, zoom) == wins(sheet, declaration, b, zoom)
+
+  same_profile_same_rank(sheet, profile, a, b, declaration.rule, zoom)
+  same_profile_same_match(sheet, profile, a, b, index, zoom)
+  prove every position, other in sheet.declarations {
+    beats(sheet.rules, other, declaration, a, zoom)
+      == beats(sheet.rules, other, declaration, b, zoom)
+  } by {
+    same_profile_same_rank(sheet, profile, a, b, other.rule, zoom)
+    same_profile_same_match(sheet, profile, a, b, position, zoom)
+  }
 }

@@ -5,14 +5,14 @@ import ./overrides { Loss, Verdict, ever_matches, ever_wins }
 import ./properties { Property }
 import ./selectors { too_many_conditions }
 import ./source { Place, SourceFile, column_at, line_at }
-import ./stylesheet { Declaration, Stylesheet, points_into }
+import ./stylesheet { Declaration, Stylesheet, holds, points_into }
 import ./values { quoted }
 import ./warnings
 import ./zooms { Zoom }
 
 // Returns a line that names the feature, and an indented one for each property that's set.
 pub fn drawing_properties(sheet: Stylesheet, feature: Feature, zoom: Zoom) -> Text {
-  claim never panics except [too_many_conditions]
+  claim never panics except [too_many_conditions, "deep recursion"]
   claim terminates
 
   var lines = "{describe(feature)}\n"
@@ -31,6 +31,8 @@ pub fn warning_lines(
   zoom: Zoom,
 ) -> List<Text> {
   proved require points_into(sheet, file.text)
+  claim never panics except [too_many_conditions, "deep recursion"]
+  claim terminates
 
   tallies = warnings.tally(sheet, features, zoom)
   places = source.places(file.text, sheet.declarations.map(declaration => declaration.offset))
@@ -105,7 +107,7 @@ pub fn findings(
     sheet,
     features,
   )
-  claim never panics except [too_many_conditions]
+  claim never panics except [too_many_conditions, "deep recursion"]
   claim terminates
 
   verdicts = overrides.judge(sheet, features)
@@ -120,6 +122,8 @@ pub fn findings(
       features,
     )
 
+    prove is_listed(sheet, declaration, features, lists_unmatched)
+      == (verdicts[index] is :overridden(_) or (lists_unmatched and verdicts[index] is :unmatched))
     match verdicts[index] {
       :overridden(loss) => {
         reason = example(loss, features, places[loss.winner.declaration].show())
@@ -145,9 +149,9 @@ pub proof fn listed_ones_can_be_deleted(
   zoom: Zoom,
 ) {
   require features.any(each => identical(each, feature)) and identical(pruned.rules, sheet.rules)
-  require every declaration in pruned.declarations { sheet.declarations.has(declaration) }
+  require every declaration in pruned.declarations { holds(sheet, declaration) }
   require every declaration in sheet.declarations {
-    pruned.declarations.has(declaration) or is_listed(sheet, declaration, features, lists_unmatched)
+    holds(pruned, declaration) or is_listed(sheet, declaration, features, lists_unmatched)
   }
 
   claim if cascade.resolve(sheet, feature, zoom) returns before

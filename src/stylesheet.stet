@@ -3,6 +3,7 @@ import ./features { Feature }
 import ./formulas { Formula }
 import ./properties { Property }
 import ./selectors { Selector }
+import ./values { Value }
 import ./zooms { Zoom, max_zoom }
 
 // `parent` is the index of the rule that this one is nested in. Selectors aren't multiplied out
@@ -19,13 +20,29 @@ pub type Definition = fixed(ValueByZoom) | formula(Formula)
 pub data Declaration { offset: Size, rule: Size, property: Property, definition: Definition }
 
 // This is for a zoom that the declaration's rule allows, where a fixed value is always there.
+pub spec fn is_defined(declaration: Declaration, feature: Feature, zoom: Zoom) -> Bool {
+  opaque
+
+  match declaration.definition {
+    :fixed(_) => true
+    :formula(formula) => formula.value(declaration.property.domain, feature, zoom) is not none
+  }
+}
+
 pub fn Declaration.has_value(self, feature: Feature, zoom: Zoom) -> Bool {
+  claim result == is_defined(self, feature, zoom)
+
   :formula(formula) = @definition else return true
   formula.value(@property.domain, feature, zoom) is not none
 }
 
 // Returns the value as it's printed.
 pub fn Declaration.value(self, feature: Feature, zoom: Zoom) -> Text? {
+  // No attribute can give a property a value outside its range.
+  claim if @definition is :formula(_) and result is some(text) {
+    any value: Value { @property.domain.accepts(value) and text == value.show() }
+  }
+
   match @definition {
     :fixed(values) => values[zoom]
     :formula(formula) => formula.value(@property.domain, feature, zoom)?.show()
@@ -66,6 +83,11 @@ pub type Stylesheet {
     every earlier in 0..later { @declarations[earlier].offset < @declarations[later].offset }
   }
 
+// A declaration may hold floats, so this doesn't go by `==`.
+pub spec fn holds(sheet: Stylesheet, declaration: Declaration) -> Bool {
+  any each in sheet.declarations { identical(each, declaration) }
+}
+
 // Each declaration's offset is where its property's name is in the text.
 pub spec fn points_into(sheet: Stylesheet, text: [u8]) -> Bool {
   every declaration in sheet.declarations {
@@ -85,6 +107,9 @@ pub spec fn are_formulas(indexes: [Size], sheet: Stylesheet) -> Bool {
 
 pub fn Stylesheet.formulas(self) -> List<Size> {
   claim are_formulas(result, self)
+  claim every later in 0..result.size {
+    every earlier in 0..later { result[earlier] < result[later] }
+  }
 
   var indexes = List<Size>()
   for index, declaration in @declarations {
@@ -98,7 +123,7 @@ pub fn Stylesheet.formulas(self) -> List<Size> {
 pub fn Stylesheet.add_rule(edit self, take rule: Rule) -> Size {
   require if rule.parent is some(parent) { parent < @rules.size }
   claim result == (old @rules).size and @rules == old @rules + [rule]
-  claim @declarations == old @declarations
+  claim identical(@declarations, old @declarations)
   claim every index in 0..result {
     every zoom in 0..=max_zoom {
       allows_zoom(@rules, index, zoom) == allows_zoom(old @rules, index, zoom)

@@ -1,7 +1,7 @@
 // Counts the features whose attributes cost a declaration a win.
-import ./cascade { Outcome, is_unbeaten }
+import ./cascade { Outcome, is_outcome, is_unbeaten }
 import ./features { Feature }
-import ./stylesheet { Declaration, Stylesheet }
+import ./stylesheet { Declaration, Stylesheet, is_defined }
 import ./zooms { Zoom }
 
 // The declaration has no value but would have won with one, and no attribute that it names is
@@ -12,7 +12,7 @@ pub spec fn counts_against(
   feature: Feature,
   zoom: Zoom,
 ) -> Bool {
-  not declaration.has_value(feature, zoom)
+  not is_defined(declaration, feature, zoom)
     and is_unbeaten(sheet, declaration, feature, zoom)
     and declaration.definition is :formula(formula)
     and every name in formula.names { feature.attributes.has(name) }
@@ -21,16 +21,49 @@ pub spec fn counts_against(
 // How many features count against a declaration, and the index of the earliest.
 pub data Tally { count: Size = 0, first: Size? = none }
 
+spec fn is_tally(
+  tally: Tally,
+  sheet: Stylesheet,
+  declaration: Declaration,
+  features: [Feature],
+  zoom: Zoom,
+) -> Bool {
+  tally.count == features.count(feature => counts_against(sheet, declaration, feature, zoom))
+    and tally.first
+      == features.find_where(feature => counts_against(sheet, declaration, feature, zoom))
+}
+
 // Returns a tally for each declaration.
 pub fn tally(sheet: Stylesheet, features: [Feature], zoom: Zoom) -> List<Tally> {
+  claim result.size == sheet.declarations.size
+  claim every index, declaration in sheet.declarations {
+    is_tally(result[index], sheet, declaration, features, zoom)
+  }
+
   var tallies = List.filled(sheet.declarations.size, Tally {})
   formulas = sheet.formulas()
   if formulas.is_empty() { return tallies }
 
   for position, feature in features {
+    invariant tallies.size == sheet.declarations.size
+    invariant every index, declaration in sheet.declarations {
+      is_tally(tallies[index], sheet, declaration, features[..position], zoom)
+    }
+
     outcome = cascade.run(sheet, feature, zoom)
-    for index in formulas {
-      if is_counted(sheet, index, outcome, feature) {
+    for done, index in formulas {
+      invariant tallies.size == sheet.declarations.size
+      invariant every each, declaration in sheet.declarations {
+        is_tally(
+          tallies[each],
+          sheet,
+          declaration,
+          features[..if formulas[..done].has(each) { position + 1 } else { position }],
+          zoom,
+        )
+      }
+
+      if is_counted(sheet, index, outcome, feature, zoom) {
         tallies[index] = Tally {
           count: tallies[index].count + 1,
           first: tallies[index].first else position,
@@ -42,7 +75,16 @@ pub fn tally(sheet: Stylesheet, features: [Feature], zoom: Zoom) -> List<Tally> 
   tallies
 }
 
-fn is_counted(sheet: Stylesheet, index: Size, outcome: Outcome, feature: Feature) -> Bool {
+fn is_counted(
+  sheet: Stylesheet,
+  index: Size,
+  outcome: Outcome,
+  feature: Feature,
+  zoom: Zoom,
+) -> Bool {
+  proved require index < sheet.declarations.size and is_outcome(outcome, sheet, feature, zoom)
+  claim result == counts_against(sheet, sheet.declarations[index], feature, zoom)
+
   declaration = sheet.declarations[index]
   rank = outcome.ranks[declaration.rule] else return false
 
