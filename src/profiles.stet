@@ -164,7 +164,6 @@ pub proof fn same_profile_same_fate(
   claim wins(sheet, declaration, a, zoom) == wins(sheet, declaration, b, zoom)
 
   same_profile_same_rank(sheet, profile, a, b, declaration.rule, zoom)
-  same_profile_same_match(sheet, profile, a, b, index, zoom)
   prove every position, other in sheet.declarations {
     beats(sheet.rules, other, declaration, a, zoom)
       == beats(sheet.rules, other, declaration, b, zoom)

@@ -45,14 +45,9 @@ pub fn tally(sheet: Stylesheet, features: [Feature], zoom: Zoom) -> List<Tally> 
   if formulas.is_empty() { return tallies }
 
   for position, feature in features {
-    invariant tallies.size == sheet.declarations.size
-    invariant every index, declaration in sheet.declarations {
-      is_tally(tallies[index], sheet, declaration, features[..position], zoom)
-    }
-
     outcome = cascade.run(sheet, feature, zoom)
     for done, index in formulas {
-      invariant tallies.size == sheet.declarations.size
+      // Each tally is right for the earlier features, and those that are done count this one too.
       invariant every each, declaration in sheet.declarations {
         is_tally(
           tallies[each],
