@@ -111,7 +111,7 @@ fn add_selectors(
   fits_any
 }
 
-proof fn same_profile_same_rank(
+pub proof fn same_profile_same_rank(
   sheet: Stylesheet,
   profile: Profile,
   a: Feature,
