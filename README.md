@@ -29,6 +29,7 @@ you supply, so others might still need the declaration.
 
 The exit code is 0 for success, 1 if `check` listed something, 2 for a mistake in a file or on the
 command line, and 3 if the report couldn't be written. A closed pipe, as with `| head`, gives 141.
+A warning about bad data doesn't change it.
 
 ## Features
 The features file is a JSON list. Each feature has an `id` (a string or a number), a `layer`, and
@@ -63,7 +64,8 @@ A selector's rank is three counts: its **layer** conditions, its **attribute** c
 that of its highest-ranked selector that matches, plus the rank of the rule that it's nested in. So
 `width` above has rank 1,1,1.
 
-For each property, among the declarations whose rules match:
+A declaration matches where its rule does, unless it [has no value](#values-from-attributes) there.
+For each property, among the declarations that match:
 
 1. The one with the most layer conditions wins.
 2. If those tie, the one with the most attribute conditions.
@@ -94,18 +96,47 @@ A value can use `zoom`, arithmetic, comparisons of numbers, and these functions.
 | `mix(a, b, share)` | the number or color that's a share, from 0 to 1, of the way from a to b |
 | `if(condition, a, b)` | a or b, and only that one is worked out |
 | `min(a, b)`, `max(a, b)`, `pow(a, b)`, `round(a)` | the usual, with halves rounded away from 0 |
+| `join(a, …)` | one or more texts or numbers, run together as text |
+| `first(a, b, …)` | the first that has a value, of two or more of one type |
+| `text(name)` | a string attribute as it is, or a number or boolean as a property prints it |
+| `number(name)` | a number attribute, or a string of digits such as `"2"`, `"03"` or `"-1.5"` |
+| `color(name)` | a string attribute that's exactly a color as a stylesheet writes one |
 
 Stops go up in zoom. A curve keeps its first value below them, and its last above them. Colors blend
 in red, green, blue and alpha separately. Arithmetic is in 64-bit floating point, and a property's
-value is rounded to three places.
+value is rounded to three places, as is a number that becomes text.
 
-Each value is worked out as the stylesheet is read, at every zoom that its selectors allow. So a
-division by zero or a negative width is reported like a syntax or type error, whichever zoom and
-features you ask about. The first mistake stops the run:
+A value that reads no attribute is worked out as the stylesheet is read, at every zoom that its
+selectors allow. So a division by zero or a negative width is reported like a syntax or type error,
+whichever zoom and features you ask about, and in any argument of `first`. The first mistake stops
+the run:
 
     roads.style:1:20: type error: `*` needs a number, but this is a color
       | #road { width: 2 * red }
       |                    ^
+
+### Values from attributes
+
+    #road {
+      width: 1;                                          // for a road whose lanes can't be read
+      width: number(lanes) * linear(10: 1, 18: 2);
+      label: first(text("name:en"), text(name), text(ref));
+    }
+
+An attribute has *no value* if it's missing, can't be read as asked, or is a number too large for
+floating point. Whatever needs it then has none either. `if` needs only its condition and the chosen
+branch, and a curve only the one or two stops that give its value at that zoom.
+
+If a declaration names any attribute, only its syntax and types are checked as it's read. Whatever
+would be a value error in it, such as a division by zero or stops out of order, gives no value, and
+`first` can pass over that. A final result outside the property's range gives no value too.
+
+Where a declaration has no value it doesn't match, for `resolve` or for `check`, so the best
+remaining one wins. Reading an attribute adds nothing to its rank. If it would have won, and the
+feature has every attribute that it names, `resolve` counts that feature in a warning on standard
+error:
+
+    roads.style:3:3: warning: width has no value for 2 features, first B (road)
 
 ### Grammar
 
@@ -122,6 +153,7 @@ features you ask about. The first mistake stops the run:
     product     = operand (("*" | "/") operand)*
     operand     = "-" operand | "(" expression ")" | "zoom" | NUMBER | STRING | COLOR | "true" | "false"
                 | ("step" | "linear") "(" stops ")" | "exponential" "(" NUMBER "," stops ")"
+                | ("text" | "number" | "color") "(" name ")"
                 | FUNCTION "(" expression ("," expression)* ")"
     stops       = ZOOM ":" expression ("," ZOOM ":" expression)*
 
@@ -136,8 +168,12 @@ These hold for every stylesheet that has loaded, and every list of features that
 
 - **Matching.** A selector matches exactly when the table of conditions says so, and numbers are
   ordered by their exact digits. Its rank counts each condition once, under its own kind.
-- **The winner.** A property is set exactly when a declaration of it matches. Its value comes from
-  the one with the highest rank, counting inherited conditions, and from the later one in a tie.
+- **The winner.** A property is set exactly when a declaration of it matches, which takes a value
+  as well as a matching rule. Its value comes from the one with the highest rank, counting inherited
+  conditions, and from the later one in a tie. It's worked out from that one feature alone. What
+  value an expression has, and whether it has one, is only tested.
+- **Warnings.** For each declaration, the count and the earliest feature follow the rule above.
+  Finding the attributes that it names, and writing the line, are only tested.
 - **What `check` lists.** It has one entry, in the stylesheet's order, for each declaration that
   matches some feature at some zoom and wins for none. With `--unmatched`, it also has one for each
   that matches none, and it has no others. An entry's first line has the right verdict, and a line
@@ -145,15 +181,16 @@ These hold for every stylesheet that has loaded, and every list of features that
   itself, and not another mention of the name, is only tested.
 - **Deleting.** Taking some or all of the listed declarations out of the loaded stylesheet changes
   no property of any of the features at any zoom.
-- **No later failure.** A declaration has a value at every zoom that its rule can match. Working out
-  either command's report ends, and doesn't crash, unless memory runs out or a rank reaches 2^63.
+- **No later failure.** A declaration that reads no attribute has a value at every zoom that its
+  rule can match. Working out either command's report, and the warnings, ends and doesn't crash,
+  whatever the attributes are, unless memory runs out or a rank reaches 2^63. That an expression's
+  200 levels fit on the stack is only tested.
 
 These hold while a stylesheet is being loaded.
 
 - **Types.** A parsed expression passes the type check exactly when it follows the typing rules
   (`type_of` in src/expressions.stet). Working it out then gives a value of that type, or a mistake
-  to report. It can't crash, given two things that are only tested: that 200 levels fit on the
-  stack, and that rounding keeps a curve's share between 0 and 1.
+  to report. It can't crash, again given that 200 levels fit on the stack.
 - **Places.** A mistake is shown with the line and column of the byte that it's blamed on. That it's
   blamed on the right byte is only tested.
 
@@ -162,16 +199,20 @@ The proofs rely on these, and a bug that broke one would stop the program while 
 that a number's digits are in normal form, that declarations are stored in the order of the text,
 and that a rule's parent comes before it.
 
+A value that reads an attribute is checked against its property's range on every call, and it's
+proved that none gets past that check. The ranges themselves are only tested.
+
 ### Only tested
 - **Reading both files,** and that no input crashes that. So it's tested that the text becomes the
   right lines, rules, nesting, attributes, numbers and expressions, and that deleting a declaration
   from the text does what taking it out of the loaded stylesheet does.
-- **The rest of what's printed:** the lines of `resolve`, and the examples and the summary of
-  `check`. Both whole reports are compared with a separate slow model, on drawn stylesheets with
+- **The rest of what's printed:** the lines of `resolve` and its warnings, and the examples and the
+  summary of `check`. All of it is compared with a separate slow model, on drawn stylesheets with
   drawn spacing and comments.
+- **Reading an attribute** as text, a number or a color, on examples.
 - **The values of expressions, and each property's range.** Drawn expressions are compared with a
-  separate model at every zoom. It blends by the same formula as the program, so curves are also
-  compared with exact fractions and with their closed form.
+  separate model at every zoom, including where they have no value. It blends by the same formula as
+  the program, so curves are also compared with exact fractions and with their closed form.
 - **Where mistakes are found.** Tests put a stray character, a wrong token, a bad value, an open
   comment or an early end at a drawn place in a valid stylesheet, and expect that line and column.
 - **The command line:** its options, writing the reports out, and the exit codes, on examples.
@@ -179,11 +220,22 @@ and that a rule's parent comes before it.
 ## Speed
 Time grows with the number of features times the size of the stylesheet. The rules that are nested
 in one that doesn't match cost little, so nesting helps. `check` tries all the zooms only for a
-feature that fits a new set of selectors, and keeps each such set in memory. For 100,000 features
-and 5,000 declarations:
+feature that fits a new set of selectors, or has values for a new set of declarations and zooms, and
+keeps each such set in memory. For 100,000 features and 5,000 declarations that read no attribute:
 
 | Stylesheet | `resolve` | `check` |
 |-|-|-|
 | nested by layer and kind, as in test/large.sh | 2 s | 2 s |
 | 5,000 rules that aren't nested, with 5,000 kinds of feature | 30 s | 1 minute |
 | the same, but each feature fits a different half of the rules | 25 s | about 13 minutes and 4 GB, estimated from shorter runs |
+
+If any declaration reads an attribute, `resolve` goes through the features a second time for its
+warnings. `check` works out each such value for every feature that fits its rule, and at all 23 zooms
+if it has `zoom` or a curve in it. For 100,000 features with their own names, and 200 declarations:
+
+| Stylesheet | `resolve` | `check` |
+|-|-|-|
+| 50 rules by kind, with labels and widths by lanes | 1 s | 1 s |
+| 200 labels that apply to every feature | 2.5 s | 1.5 s |
+| 50 of them are curves that read an attribute, and apply to every feature | 2 s | 10 s |
+| 200 rules, where 12 labels each read an attribute that's missing at random | 1.5 s | 9 s |
