@@ -1,13 +1,11 @@
 # Notes
 
 ## Open questions about the spec
-- **Should a curve that's written wrongly still be refused if its declaration reads an attribute?**
-  Stops out of order, a stop's zoom that isn't a level, a base of 0 or less and a number that's too
-  large are all value errors, and the ticket says that any value error there gives no value. So
-  they load, and that curve or number has no value at any zoom. Only a warning, or `check`, shows it.
-- **Is `first(2, 1 / 0)` a mistake,** though its second argument is never needed? The ticket says
-  that `first` hides no mistake in a declaration that reads no attribute. So it is one: there, all
-  the arguments are worked out.
+- **What should `--redundant` list when a declaration repeats one that's listed too?** In
+  `width: 1; width: 1` the first is overridden and the second is redundant, and deleting both loses
+  the width. The ticket would list both, but SPEC.md says that everything reported can be deleted
+  (rule 4). So rule 4 wins, and the second is neither listed nor counted. The same can happen between
+  two redundant ones. Should such a declaration be mentioned in some other way?
 
 ## Rules that must always hold
 1. **The most specific selector wins.** Each property of a feature comes from the matching
@@ -18,19 +16,27 @@
 3. **`check` calls a declaration overridden exactly when it is:** it matches some feature at some
    zoom, and loses for every feature and zoom that it matches.
 4. **I can delete everything that `check` reports,** all at once, and no supplied feature looks any
-   different at any zoom.
+   different at any zoom. That includes what `--redundant` lists.
 5. **A mistake in my stylesheet is shown at its line and column,** whichever features and zoom I
-   ask for. The exception is a value error in a declaration that reads an attribute, which gives no
-   value instead.
+   ask for. The exception is a value error in working out a declaration that reads an attribute,
+   which gives no value instead. Stops out of order, a stop that isn't a zoom level, a base of 0 or
+   less and a written number that's too large are always mistakes.
 6. **Once both files have loaded, no attribute can stop a run,** or give a property a value outside
    its range.
 7. **A feature's properties depend on no other feature,** however alike they are.
+8. **A declaration is never called redundant if, anywhere it wins, the runner-up's value differs,**
+   or there's no runner-up. Values are compared as `resolve` prints them.
 
 ## Other rules
 - `resolve` prints features in the file's order, and properties in one fixed order, whatever the
   order of the declarations. `check` lists declarations in the stylesheet's order.
-- The example that `check` gives is the first feature that the declaration matches, at the lowest
+- The example for an overridden declaration is the first feature that it matches, at the lowest
   zoom. Other declarations may beat it elsewhere.
+- The example for a redundant declaration is the first feature that it wins for, at the lowest such
+  zoom. It names the runner-up there, even if that one is listed too.
+- `--redundant` lists every redundant declaration if rule 4 allows that. Otherwise it goes through
+  them in the stylesheet's order, and lists each that can be deleted along with the overridden ones
+  and those listed so far, until no more can be. The summary counts those that it lists.
 - `label` takes any text, and is printed like `icon`, just before `label-color`.
 - `text(NAME)` gives a string as it is, and a number or a boolean as a property prints it. So a
   number is rounded to three places, and one above 2^53 may lose its last digits.
@@ -44,7 +50,9 @@
   and nor has whatever needs it. `if` needs its condition and the chosen branch, and a curve needs
   the one or two stops that give its value at that zoom.
 - A declaration reads an attribute if it names one anywhere, even in a branch that's never chosen.
-  Then a value error in it, or a result outside the property's range, gives no value.
+  Then a value error in working it out, or a result outside the property's range, gives no value.
+- In a declaration that reads no attribute, all the arguments of `first` are worked out, so
+  `first(2, 1 / 0)` is a mistake.
 - `resolve` counts a feature against a declaration that has no value but would have won if it had
   one, if the feature has every attribute that the value names. Several may count for one property.
   Each gets one warning on standard error, in the stylesheet's order and after the features, with
