@@ -127,9 +127,11 @@ An attribute has *no value* if it's missing, can't be read as asked, or is a num
 floating point. Whatever needs it then has none either. `if` needs only its condition and the chosen
 branch, and a curve only the one or two stops that give its value at that zoom.
 
-If a declaration names any attribute, only its syntax and types are checked as it's read. Whatever
-would be a value error in it, such as a division by zero or stops out of order, gives no value, and
-`first` can pass over that. A final result outside the property's range gives no value too.
+If a declaration names any attribute, it isn't worked out as it's read. Its syntax and types are
+still checked, and these four are still mistakes: stops out of order, a stop that isn't a zoom level,
+a base of 0 or less, and a written number that's too large. Any other value error in it, such as a
+division by zero, gives no value, and `first` can pass over that. A final result outside the
+property's range gives no value too.
 
 Where a declaration has no value it doesn't match, for `resolve` or for `check`, so the best
 remaining one wins. Reading an attribute adds nothing to its rank. If it would have won, and the

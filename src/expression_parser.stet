@@ -1,40 +1,27 @@
 // Reads the value of a declaration.
 import colors
 import scan { Scanner }
-import ./expressions { Curve, Expression, Form, Function, Operation, Operator, Stop }
+import ./expressions { Expression, Form, Function, Operation, Operator, Stop, Stops }
 import ./readers { Reader }
 import ./selector_parser { parse_comparison, parse_name, parse_zoom }
-import ./source { Mistake, syntax_error, value_error }
+import ./source { syntax_error, value_error }
 import ./tokens { expected, name_bytes, next_offset, punctuation, word_bytes }
 import ./values { Value }
-import ./zooms { Zoom }
 
 const max_nesting = 200
 
-// What has been seen in a value so far: the attributes that it names, whether it has `zoom` or a
-// curve, and its value errors. Those are kept back, since they're only mistakes if it names none.
-pub data Notes { names: List<Text> = [], uses_zoom: Bool = false, errors: List<Mistake> = [] }
+// What has been seen in a value so far: the attributes that it names, and whether it has `zoom` or
+// a curve.
+pub data Notes { names: List<Text> = [], uses_zoom: Bool = false }
 
 pub fn parse_expression(edit input: Scanner) -> (Expression, Notes) {
   var notes = Notes {}
-  expression = parse_whole(edit input, edit notes) catch mistake {
-    notes.report_errors()
-    fail mistake
-  }
-
-  notes.report_errors()
-  (expression, notes)
-}
-
-fn Notes.report_errors(self) {
-  if @names.is_empty() and @errors.first() is some(error) { fail error }
-}
-
-fn parse_whole(edit input: Scanner, edit notes: Notes) -> Expression {
-  parse_relation(edit input, edit notes) catch TooDeep(_) {
+  expression = parse_relation(edit input, edit notes) catch TooDeep(_) {
     message = "an expression can't be nested more than {max_nesting} deep"
     fail syntax_error(next_offset(edit input), message)
   }
+
+  (expression, notes)
 }
 
 fn parse_relation(edit input: Scanner, edit notes: Notes) -> Expression {
@@ -103,9 +90,6 @@ fn parse_form(edit input: Scanner, edit notes: Notes) -> Form {
   }
 
   if tokens.is_at_letter(edit input) { return parse_word(edit input, edit notes) }
-  if tokens.is_at_digit(edit input) {
-    return :literal(:number(parse_number(edit input, edit notes) else return :huge_number))
-  }
 
   :literal(parse_literal(edit input))
 }
@@ -115,12 +99,9 @@ fn parse_word(edit input: Scanner, edit notes: Notes) -> Form {
   word = input.eat_word(word_bytes)
   if input.eat_token("(") {
     call: Form = match word {
-      "step" => parse_curve(edit input, edit notes, :step)
-      "linear" => parse_curve(edit input, edit notes, :smooth(1.0))
-      "exponential" => match parse_base(edit input, edit notes) {
-        some(base) => parse_curve(edit input, edit notes, :smooth(base))
-        none => parse_curve(edit input, edit notes, :smooth(1.0), is_sound: false)
-      }
+      "step" => :curve(:step, parse_stops(edit input, edit notes))
+      "linear" => :curve(:smooth(1.0), parse_stops(edit input, edit notes))
+      "exponential" => :curve(:smooth(parse_base(edit input)), parse_stops(edit input, edit notes))
       else => if Reader.from_name(word) is some(reader) {
         :attribute(reader, parse_attribute_name(edit input, edit notes))
       } else {
@@ -164,63 +145,42 @@ fn parse_arguments(edit input: Scanner, edit notes: Notes) -> List<Expression> {
   arguments
 }
 
-// Returns none after a value error.
-fn parse_base(edit input: Scanner, edit notes: Notes) -> F64? {
+fn parse_base(edit input: Scanner) -> F64 {
   offset = next_offset(edit input)
   wanted = "a base, such as 1.5"
   if not tokens.is_at_number(edit input) { fail expected(edit input, wanted) }
 
-  var base = parse_number(edit input, edit notes)
+  base = parse_number(edit input)
   if input.eat_token(":") {
     fail syntax_error(offset, "expected {wanted}, before the stops")
   }
 
-  if base is some(number) and number <= 0.0 {
-    notes.errors.push(value_error(offset, "the base must be more than 0"))
-    base = none
-  }
-
+  if base <= 0.0 { fail value_error(offset, "the base must be more than 0") }
   punctuation(edit input, ",")
   base
 }
 
-// Reads the stops. `is_sound` is false if the curve's base was a value error.
-fn parse_curve(
-  edit input: Scanner,
-  edit notes: Notes,
-  curve: Curve,
-  is_sound: Bool = true,
-) -> Form {
+fn parse_stops(edit input: Scanner, edit notes: Notes) -> Stops {
   notes.uses_zoom = true
-  var stops = List<Stop>(), is_bad = not is_sound
+  var stops = List<Stop>()
   while stops.is_empty() or input.eat_token(",") {
-    zoom = parse_stop_zoom(edit input, stops.last()?.zoom) catch mistake {
-      if mistake.kind is not :bad_value { fail mistake }
-      notes.errors.push(mistake)
-      is_bad = true
-      0  // A bad curve's zooms are never used.
+    offset = next_offset(edit input)
+    zoom = parse_zoom(edit input)
+    if stops.last() is some(last) and zoom <= last.zoom {
+      fail value_error(offset, "stops must go up in zoom, but this one follows {last.zoom}")
     }
 
     punctuation(edit input, ":")
     stops.push(Stop { zoom, value: parse_relation(edit input, edit notes) })
   }
 
-  if is_bad { :bad_curve(curve, stops) } else { :curve(curve, stops) }
-}
-
-fn parse_stop_zoom(edit input: Scanner, previous: Zoom?) -> Zoom {
-  offset = next_offset(edit input)
-  zoom = parse_zoom(edit input)
-  if previous is some(last) and zoom <= last {
-    fail value_error(offset, "stops must go up in zoom, but this one follows {last}")
-  }
-
-  zoom
+  stops
 }
 
 fn parse_literal(edit input: Scanner) -> Value {
   offset = next_offset(edit input)
   if tokens.string(edit input) is some(text) { return :text(text) }
+  if tokens.is_at_digit(edit input) { return :number(parse_number(edit input)) }
   if not input.eat("#") { fail expected(edit input, "a value") }
 
   color = colors.parse("#{input.eat_while(word_bytes)}")
@@ -228,13 +188,7 @@ fn parse_literal(edit input: Scanner) -> Value {
   :color(color)
 }
 
-// Returns none after a value error.
-fn parse_number(edit input: Scanner, edit notes: Notes) -> F64? {
+fn parse_number(edit input: Scanner) -> F64 {
   offset = next_offset(edit input)
-  number = tokens.number(edit input).float()
-  if number is none {
-    notes.errors.push(value_error(offset, "this number is too large"))
-  }
-
-  number
+  tokens.number(edit input).float() else fail value_error(offset, "this number is too large")
 }

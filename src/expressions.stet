@@ -18,9 +18,6 @@ pub type Form =
   | compare(Expression, Comparison, Expression)
   | call(Function, List<Expression>)
   | curve(Curve, Stops)
-  // These two are value errors that the parser found. They have a type, but never a value.
-  | huge_number
-  | bad_curve(Curve, AnyStops)
 
 pub data Operation { offset: Size, operator: Operator, operand: Expression }
 
@@ -50,15 +47,14 @@ pub type Curve = step | smooth(base: F64)
 
 pub data Stop { zoom: Zoom, value: Expression }
 
-pub type AnyStops = List<Stop> where it.size > 0
-
-pub type Stops = AnyStops where every i in 1..it.size { it[i - 1].zoom < it[i].zoom }
+pub type Stops = List<Stop>
+  where it.size > 0 and every i in 1..it.size { it[i - 1].zoom < it[i].zoom }
 
 // The typing rules. An expression has no type if any part of it breaks one.
 pub spec fn type_of(expression: Expression) -> Type? {
   match expression.form {
     :literal(value) => value.type_of()
-    :zoom | :huge_number => :number
+    :zoom => :number
     :attribute(reader, _) => reader.value_type
     :negate(operand) => if type_of(operand) == :number { :number } else { none }
     :arithmetic(first, operations) => {
@@ -72,15 +68,12 @@ pub spec fn type_of(expression: Expression) -> Type? {
       none
     }
     :call(function, arguments) => type_of_call(function, arguments.map(each => type_of(each)))
-    :curve(curve, stops) => type_of_curve(curve, stops.map(stop => type_of(stop.value)))
-    :bad_curve(curve, stops) => type_of_curve(curve, stops.map(stop => type_of(stop.value)))
+    :curve(curve, stops) => {
+      first = try type_of(stops[0].value)
+      are_alike = every stop in stops { type_of(stop.value) == first }
+      if are_alike and (curve is :step or first is :number | :color) { first } else { none }
+    }
   }
-}
-
-spec fn type_of_curve(curve: Curve, stops: [Type?]) -> Type? {
-  [some(first), ..] = stops else return none
-  are_alike = every stop in stops { stop == first }
-  if are_alike and (curve is :step or first is :number | :color) { first } else { none }
 }
 
 spec fn type_of_call(function: Function, arguments: [Type?]) -> Type? {
@@ -111,7 +104,7 @@ fn Expression.infer_type(self) -> Type {
 
   match @form {
     :literal(value) => value.type_of()
-    :zoom | :huge_number => :number
+    :zoom => :number
     :attribute(reader, _) => reader.value_type
     :negate(operand) => {
       operand.check_type(:number, "`-`")
@@ -128,25 +121,19 @@ fn Expression.infer_type(self) -> Type {
       :boolean
     }
     :call(function, arguments) => call_type(function, arguments, @offset)
-    :curve(curve, stops) => curve_type(curve, stops)
-    :bad_curve(curve, stops) => curve_type(curve, stops)
+    :curve(curve, stops) => {
+      common = match curve {
+        :step => stops[0].value.infer_type()
+        :smooth(_) => stops[0].value.blendable_type("a smooth curve")
+      }
+
+      for stop in stops[1..] {
+        stop.value.check_type(common, "to match the first stop, this one")
+      }
+
+      common
+    }
   }
-}
-
-fn curve_type(curve: Curve, stops: AnyStops) -> Type {
-  spec found = type_of_curve(curve, stops.map(stop => type_of(stop.value)))
-  claim if succeeds { found == result } else { found is none }
-
-  common = match curve {
-    :step => stops[0].value.infer_type()
-    :smooth(_) => stops[0].value.blendable_type("a smooth curve")
-  }
-
-  for stop in stops[1..] {
-    stop.value.check_type(common, "to match the first stop, this one")
-  }
-
-  common
 }
 
 fn call_type(function: Function, arguments: [Expression], offset: Size) -> Type {
@@ -243,7 +230,6 @@ pub fn Expression.evaluate(self, zoom: Zoom, feature: read Feature?) -> Value {
     }
     :call(function, arguments) => call(function, arguments, @offset, zoom, feature)
     :curve(curve, stops) => follow_curve(curve, stops, @offset, zoom, feature)
-    :huge_number | :bad_curve(_, _) => fail value_error(@offset, "this never has a value")
   }
 }
 

@@ -66,7 +66,7 @@ test "a result outside the property's range gives no value, and `first` doesn't 
   expect at(0, "opacity: 1 + number(two) / 10000") == "1"
 }
 
-test "a curve or a number that's written wrongly has no value, if an attribute is read" {
+test "a curve or a number that's written wrongly is a mistake, even if an attribute is read" {
   huge = "9".repeat(400)
   for error in [
     huge,
@@ -74,22 +74,32 @@ test "a curve or a number that's written wrongly has no value, if an attribute i
     "step(0: 1, 23: 2)",
     "step(-1: 1, 2.5: 2)",
     "exponential(0, 0: 1)",
+    "exponential(-2, 0: 1)",
     "exponential({huge}, 0: 1)",
   ] {
     expect mistake("width: {error}").contains("<- value error")
     expect mistake("width: if(true, 1, {error}) + ?").contains("<- value error")
-    for zoom in 0..=22 {
-      expect at(zoom, "width: {error} + number(two)") is none
-      expect at(zoom, "width: first(number(bad), {error}, 4)") == "4"
+
+    // It has the message and the place that it has with a number in place of the attribute.
+    for value in ["X * {error}", "{error} + X", "first(X, {error}, 4)", "if(true, X, {error})"] {
+      expect mistake("width: {value.replace("X", "number(two)")}").replace("number(two)", "2")
+        == mistake("width: {value.replace("X", "2")}")
     }
   }
 
-  expect at(0, "width: step(0: first(step(1: 1, 0: 1), number(two)))") == "2"
+  expect mistake("width: step(0: first(step(1: 1, 0: 1), number(two)))")
+    .starts_with("0: 1), number(two))) <- value error")
 }
 
 test "its syntax and its types are still checked" {
-  expect mistake("width: step(5: number(two), 5: red)").starts_with("red) <- type error")
-  expect mistake("label: exponential(0, 0: text(two))").starts_with("text(two)) <- type error")
+  expect mistake("width: step(5: number(two), 6: red)").starts_with("red) <- type error")
+  expect mistake("label: exponential(2, 0: text(two))").starts_with("text(two)) <- type error")
   expect mistake(`width: step(0: number(two), "5": 1)`).starts_with(`"5": 1) <- type error`)
-  expect mistake("width: step(23: number(two), 5 1)").starts_with("1) <- syntax error")
+  expect mistake("width: step(2: number(two), 5 1)").starts_with("1) <- syntax error")
+}
+
+test "a badly written curve is shown before a later mistake in the same value" {
+  expect mistake("width: step(5: number(two), 5: red)").starts_with("5: red) <- value error")
+  expect mistake("label: exponential(0, 0: text(two))").starts_with("0, 0: text(two)) <- value")
+  expect mistake("width: step(23: number(two), 5 1)").starts_with("23: number(two), 5 1) <- value")
 }

@@ -425,10 +425,33 @@ test "types are checked whatever a declaration reads, and `first` hides no mista
     for (style, start) in [
       (`#road { label: number(lanes) }`, "s:1:16: type error"),
       (`#road { width: first(1 / zoom, 2) }`, "s:1:24: value error"),
+      (`#road { width: first(2, 1 / 0) }`, "s:1:27: value error"),
       (`#road { width: first(number(lanes), text(lanes)) }`, "s:1:37: type error"),
     ] {
       write_file("s", style)
       for command in ["resolve s f --zoom 5", "check s f"] {
+        result = run_command(command)
+        expect result.exit_code == 2 and result.stdout == "" and result.stderr.starts_with(start)
+      }
+    }
+  })
+}
+
+test "a badly written curve is refused, though its declaration reads an attribute" with scenarios {
+  with_tool(() => {
+    write_file("f", "[]")
+    for (style, start) in [
+      (
+        `#road { width: number(lanes) * linear(18: 2, 10: 1) }`,
+        "s:1:46: value error: stops must go up in zoom",
+      ),
+      (
+        `#road { width: first(number(lanes) * linear(10: 1, 25: 2), 1) }`,
+        "s:1:52: value error: a zoom level is a whole number from 0 to 22",
+      ),
+    ] {
+      write_file("s", style)
+      for command in ["resolve s f --zoom 12", "check s f"] {
         result = run_command(command)
         expect result.exit_code == 2 and result.stdout == "" and result.stderr.starts_with(start)
       }

@@ -52,8 +52,8 @@ data Site { setting: Setting, zooms: List<Int>, first: Size, end: Size }
 // `limits` are the tokens that follow `<` and the like in a condition on an attribute.
 data Sample { writer: Writer, sites: List<Site> = [], limits: List<Size> = [] }
 
-fn draw_sample(seed: u64) -> Sample {
-  var sample = Sample { writer: Writer { rng: random.new(seed), slips: 0.0 } }
+fn draw_sample(seed: u64, reads: Bool = false) -> Sample {
+  var sample = Sample { writer: Writer { rng: random.new(seed), slips: 0.0, reads } }
   for _ in 0..sample.writer.rng.between(1, 3) { sample.rule(List.filled_by(23, zoom => zoom), 2) }
   sample
 }
@@ -217,7 +217,7 @@ fn Sample.wrong_tokens(self, index: Size) -> List<(Text, Text)> {
 }
 
 test "a wrong token is shown where it is" (seed: u64) {
-  var sample = draw_sample(seed)
+  var sample = draw_sample(seed, reads: each(false, true))
   for _ in 0..10 {
     token = sample.writer.rng.below(sample.writer.tokens.size)
     (wrong, kind) = sample.writer.pick(sample.wrong_tokens(token))
