@@ -180,6 +180,56 @@ pub fn run(sheet: Stylesheet, feature: Feature, zoom: Zoom) -> Outcome {
   Outcome { ranks, winners }
 }
 
+// `order` has the index of each declaration of the property that matches, and each beats the rest.
+pub spec fn are_standings(
+  order: [Size],
+  sheet: Stylesheet,
+  property: Property,
+  feature: Feature,
+  zoom: Zoom,
+) -> Bool {
+  every index in order { index < sheet.declarations.size }
+    and every index, declaration in sheet.declarations {
+      order.has(index)
+        == (declaration.property == property and matches(sheet, declaration, feature, zoom))
+    }
+    and every later in 0..order.size {
+      every earlier in 0..later {
+        beats(
+          sheet.rules,
+          sheet.declarations[order[earlier]],
+          sheet.declarations[order[later]],
+          feature,
+          zoom,
+        )
+      }
+    }
+}
+
+// Returns the declarations of a property that match: the winner, then the runner-up, and so on.
+pub fn standings(
+  sheet: Stylesheet,
+  outcome: Outcome,
+  property: Property,
+  feature: Feature,
+  zoom: Zoom,
+) -> List<Size> {
+  proved require is_outcome(outcome, sheet, feature, zoom)
+  claim are_standings(result, sheet, property, feature, zoom)
+
+  var ranked = List<(Rank, Size)>()
+  for index, declaration in sheet.declarations {
+    if declaration.property == property
+        and outcome.ranks[declaration.rule] is some(rank)
+        and declaration.has_value(feature, zoom) {
+      ranked.push((rank, index))
+    }
+  }
+
+  ranked.sort()
+  ranked.reversed().map(((_, index)) => index)
+}
+
 // A property is set if any declaration of it matches, and then it has the winner's value.
 pub spec fn is_drawn_as(sheet: Stylesheet, feature: Feature, zoom: Zoom, values: [Text?]) -> Bool {
   values.size == Property.all.size

@@ -1,3 +1,4 @@
+import ./parser
 import ./selectors { Condition, Selector }
 import ./zooms { max_zoom }
 
@@ -54,4 +55,18 @@ test "a nested rule inherits its parent's conditions and rank" {
   expect value_of(sheet, :width, "road", 10) == "5"
   expect value_of(sheet, :width, "road", 9) == "1"
   expect value_of(sheet, :width, "river", 10) is none
+}
+
+test "the standings go by rank, then by place, and leave out what doesn't match" {
+  sheet = parser.parse(`
+    #road { width: 0 }
+    * { width: 1; dash: 2 }
+    #road { [zoom > 9] { width: 3 } width: 4; width: number(lanes) }
+    #river { width: 6 }
+    `)
+  road = Feature { id: "1", layer: "road", attributes: Map() }
+
+  expect standings(sheet, run(sheet, road, 10), :width, road, 10) == [3, 4, 0, 1]
+  expect standings(sheet, run(sheet, road, 9), :width, road, 9) == [4, 0, 1]
+  expect standings(sheet, run(sheet, road, 9), :color, road, 9).is_empty()
 }
