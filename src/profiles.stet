@@ -111,6 +111,28 @@ fn add_selectors(
   fits_any
 }
 
+// Returns the indexes of the features that have each profile. The groups are in the order of their
+// first features, and each is in the order of the file.
+pub fn lookalikes(sheet: Stylesheet, features: [Feature]) -> Map<Profile, List<Size>> {
+  claim every profile, group in result {
+    group.size > 0 and every index in group {
+      index < features.size and describes(profile, sheet, features[index])
+    }
+  }
+
+  claim every index in 0..features.size {
+    any _, group in result { group.has(index) }
+  }
+
+  formulas = sheet.formulas()
+  var groups = Map<Profile, List<Size>>()
+  for index, feature in features {
+    groups.get_or_insert(profile_of(sheet, formulas, feature), []).push(index)
+  }
+
+  groups
+}
+
 pub proof fn same_profile_same_rank(
   sheet: Stylesheet,
   profile: Profile,

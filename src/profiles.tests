@@ -28,3 +28,17 @@ test "a profile has where each value is missing, but not what it is" {
 
   expect profiles.map(profile => profile == profiles[0]) == [true, true, false, false]
 }
+
+test "features are grouped by profile, in the order of the file" {
+  sheet = parser.parse(`#road { label: text(name) }`)
+  mixed = features.parse(`
+    [{"id": 0, "layer": "road", "attributes": {"name": "Ring"}},
+     {"id": 1, "layer": "river"},
+     {"id": 2, "layer": "road"},
+     {"id": 3, "layer": "road", "attributes": {"name": "Mall"}},
+     {"id": 4, "layer": "rail"}]
+    `)
+
+  expect lookalikes(sheet, mixed).values() == [[0, 3], [1, 4], [2]]
+  expect lookalikes(sheet, []).is_empty()
+}
