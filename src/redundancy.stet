@@ -1,7 +1,8 @@
 // Finds the declarations that win, but only ever repeat the value that they beat.
 import ./cascade { beats, matches, wins }
+import ./contests { Contest, Entrant }
 import ./features { Feature }
-import ./overrides { Scene, ever_wins }
+import ./overrides { Scene, Verdict, ever_wins }
 import ./profiles
 import ./properties { Property }
 import ./stylesheet { Declaration, Stylesheet }
@@ -45,26 +46,42 @@ pub data Repeat { scene: Scene, runner_up: Size, value: Text }
 // What a declaration's wins have shown so far. `repeats` has the first of them.
 type Evidence = no_win | repeats(Repeat) | differs(Scene)
 
-// Returns an example for each declaration that's redundant, and none for the others.
-pub fn find(sheet: Stylesheet, features: [Feature]) -> List<Repeat?> {
+// `contests` has one for each win that was a repeat, though many wins give the same one.
+data Survey { evidence: List<Evidence>, contests: Set<Contest> }
+
+// Returns an example for each declaration to list as redundant, and none for the others. They have
+// to be safe to delete along with those that never win, so a redundant one may be left out.
+pub fn find(sheet: Stylesheet, features: [Feature], verdicts: [Verdict]) -> List<Repeat?> {
   claim result.size == sheet.declarations.size
   claim every index, declaration in sheet.declarations {
-    (result[index] is not none) == is_redundant(sheet, declaration, features)
+    if result[index] is not none { is_redundant(sheet, declaration, features) }
   }
 
-  var evidence = List.filled(sheet.declarations.size, Evidence.no_win)
+  var survey = Survey { evidence: List.filled(verdicts.size, Evidence.no_win), contests: Set() }
   for _, group in profiles.lookalikes(sheet, features) {
-    for zoom in 0..=max_zoom { observe_group(edit evidence, sheet, features, group, zoom) }
+    for zoom in 0..=max_zoom {
+      observe_group(edit survey, sheet, features, verdicts, group, zoom)
+    }
   }
 
-  evidence.map(found => if found is :repeats(repeat) { repeat } else { none })
+  candidates = survey.evidence.map(found => found is :repeats(_))
+  deleted = contests.choose_deletions(survey.contests.keys(), candidates)
+  List.filled_by(
+    deleted.size,
+    index => if deleted[index] and survey.evidence[index] is :repeats(repeat) {
+      repeat
+    } else {
+      none
+    },
+  )
 }
 
 // The features in a group have the same standings, so the cascade runs just once for them all.
 fn observe_group(
-  edit evidence: List<Evidence>,
+  edit survey: Survey,
   sheet: Stylesheet,
   features: [Feature],
+  verdicts: [Verdict],
   group: [Size],
   zoom: Zoom,
 ) {
@@ -72,37 +89,51 @@ fn observe_group(
   outcome = cascade.run(sheet, first, zoom)
   for property in Property.all {
     winner = outcome.winners[Int(property)] else continue
-    if evidence[winner.declaration] is :differs(_) { continue }
+    if survey.evidence[winner.declaration] is :differs(_) { continue }
 
     order = cascade.standings(sheet, outcome, property, first, zoom)
-    compare_values(edit evidence, sheet, features, group, zoom, order)
+    compare_values(edit survey, sheet, features, verdicts, group, zoom, order)
   }
 }
 
 // `order` is the group's standings for one property.
 fn compare_values(
-  edit evidence: List<Evidence>,
+  edit survey: Survey,
   sheet: Stylesheet,
   features: [Feature],
+  verdicts: [Verdict],
   group: [Size],
   zoom: Zoom,
   order: [Size],
 ) {
   winner = order[0]
 
+  // One that never wins is listed anyway, so it can be the runner-up but can't be fallen back on.
+  needed = order.filter(index => verdicts[index] is :needed(_))
+
   // Lookalikes can still differ in the values that they get from their attributes.
-  can_vary = order.first_items(2).any(index => sheet.declarations[index].definition is :formula(_))
+  can_vary = reads_attributes(sheet, order.first_items(2)) or reads_attributes(sheet, needed)
   for index in if can_vary { group } else { group[..1] } {
-    scene = Scene { feature: index, zoom }
-    value =
-      sheet.declarations[winner].value(features[index], zoom) else panic("a winner has a value")
-    if order.size < 2 or sheet.declarations[order[1]].value(features[index], zoom) != value {
-      evidence[winner] = :differs(scene)
+    (feature, scene) = (features[index], Scene { feature: index, zoom })
+    value = sheet.declarations[winner].value(feature, zoom) else panic("a winner has a value")
+    if order.size < 2 or sheet.declarations[order[1]].value(feature, zoom) != value {
+      survey.evidence[winner] = :differs(scene)
       return
     }
 
-    if evidence[winner] is :no_win {
-      evidence[winner] = :repeats(Repeat { scene, runner_up: order[1], value })
+    survey.contests.add(needed.map(each => Entrant {
+      declaration: each,
+      agrees: each == winner
+        or each == order[1]
+        or sheet.declarations[each].value(feature, zoom) == value,
+    }))
+
+    if survey.evidence[winner] is :no_win {
+      survey.evidence[winner] = :repeats(Repeat { scene, runner_up: order[1], value })
     }
   }
+}
+
+fn reads_attributes(sheet: Stylesheet, indexes: [Size]) -> Bool {
+  indexes.any(index => sheet.declarations[index].definition is :formula(_))
 }

@@ -8,7 +8,10 @@ const roads = `
    {"id": "M2", "layer": "road", "attributes": {"kind": "motorway", "lanes": 3, "ref": "M2"}}]
   `
 
-fn repeats_in(style: Str) -> List<Repeat?> { find(parser.parse(style), parse(roads)) }
+fn repeats_in(style: Str) -> List<Repeat?> {
+  (sheet, all_roads) = (parser.parse(style), parse(roads))
+  find(sheet, all_roads, overrides.judge(sheet, all_roads))
+}
 
 // Returns the indexes of the declarations that are found.
 fn found(style: Str) -> List<Int> {
@@ -57,4 +60,25 @@ test "a declaration with no value isn't the runner-up" {
 test "the example is the first feature that the declaration wins for, at its lowest zoom" {
   expect repeats_in(`* { width: zoom } [lanes = 3], [lanes = 2][zoom > 6] { width: zoom }`)[1]
     == Repeat { scene: Scene { feature: 1, zoom: 7 }, runner_up: 0, value: "7" }
+}
+
+test "a declaration that only repeats an overridden one is left out, since both can't go" {
+  expect found(`* { width: 1; width: 1 }`) == []
+  expect found(`* { width: 2 } [ref] { width: 1; width: 1 }`) == []
+  expect found(`* { width: 1; width: 1 } [ref] { width: 1 }`) == [2]
+}
+
+test "it's listed if what's left gives the same value, for every lookalike" {
+  expect found(`* { width: 1 } [ref] { width: 2; width: 1; width: 1 }`) == [3]
+  expect found(`* { width: min(2, number(lanes)) } [ref][zoom > 0] { width: 2; width: 2 }`) == [2]
+  expect found(`* { width: number(lanes) } [ref][zoom > 0] { width: 2; width: 2 }`) == []
+}
+
+test "a declaration that repeats a redundant one is listed only if both can go" {
+  expect found(`* { width: 1; [ref] { width: 1; [lanes = 3] { width: 1 } } }`) == [1, 2]
+  expect found(`* { width: 2; [ref] { width: number(lanes); [lanes = 3] { width: 3 } } }`) == [1]
+}
+
+test "the example names the runner-up, even if that's overridden" {
+  expect repeats_in(`* { width: 1 } [ref] { width: 1; width: 1 }`)[2]?.runner_up == 1
 }
