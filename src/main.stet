@@ -24,6 +24,7 @@ data ResolveOptions {
 
 data CheckOptions {
   unmatched: Bool,  // also list the declarations that match no feature
+  redundant: Bool,  // also list those that only repeat the value that they beat
 }
 
 Options is cli.Cli { command as "COMMAND" }
@@ -84,7 +85,8 @@ fn run(command: Command) -> u8 {
     }
     :check(stylesheet_file, features_file, options) => {
       (file, sheet) = load_stylesheet(stylesheet_file)
-      findings = report.findings(file, sheet, load_features(features_file), options.unmatched)
+      all_features = load_features(features_file)
+      findings = report.findings(file, sheet, all_features, options.unmatched, options.redundant)
       io.with_stdout(add => {
         for entry in findings.entries { add(entry) }
         add(findings.summary)

@@ -1,8 +1,9 @@
 // What the commands print.
 import ./cascade
 import ./features { Feature }
-import ./overrides { Loss, Verdict, ever_matches, ever_wins }
+import ./overrides { Loss, Scene, Verdict, ever_matches, ever_wins }
 import ./properties { Property }
+import ./redundancy { Repeat, is_redundant }
 import ./selectors { too_many_conditions }
 import ./source { Place, SourceFile, column_at, line_at }
 import ./stylesheet { Declaration, Stylesheet, holds, points_into }
@@ -52,10 +53,11 @@ fn warning(file_name: Str, place: Place, property: Property, count: Size, first:
   "{file_name}:{place.show()}: warning: {property.word} has no value for {counted}, first {describe(first)}"
 }
 
-// Each entry is the lines about one declaration.
-pub data Findings { entries: List<Text>, summary: Text }
+// Each entry is the lines about one declaration. `redundant` has the offsets of the declarations
+// that are listed as that.
+pub data Findings { entries: List<Text>, redundant: List<Size>, summary: Text }
 
-// A declaration that wins anywhere is never listed.
+// It's listed as overridden or unmatched, which a declaration that wins anywhere never is.
 spec fn is_listed(
   sheet: Stylesheet,
   declaration: Declaration,
@@ -67,11 +69,18 @@ spec fn is_listed(
 }
 
 // The first line of a declaration's entry.
-spec fn heading(file: SourceFile, declaration: Declaration, has_matched: Bool) -> [u8] {
+spec fn heading(
+  file: SourceFile,
+  declaration: Declaration,
+  has_matched: Bool,
+  has_won: Bool,
+) -> [u8] {
   line = line_at(file.text, declaration.offset)
   column = column_at(file.text, declaration.offset)
   word = declaration.property.word
-  if has_matched {
+  if has_won {
+    "{file.name}:{line}:{column}: redundant: {word} only repeats the value it beats\n"
+  } else if has_matched {
     "{file.name}:{line}:{column}: overridden: {word} loses everywhere it matches\n"
   } else {
     "{file.name}:{line}:{column}: unmatched: {word} matches no feature at any zoom\n"
@@ -87,36 +96,56 @@ spec fn are_entries(
   features: [Feature],
 ) -> Bool {
   entries.size == listed.size and every index, declaration in listed {
-    heading(file, declaration, ever_matches(sheet, declaration, features))
-      .is_prefix_of(entries[index])
+    heading(
+      file,
+      declaration,
+      ever_matches(sheet, declaration, features),
+      ever_wins(sheet, declaration, features),
+    ).is_prefix_of(entries[index])
   }
 }
 
-// Lists the overridden declarations, and the unmatched ones if asked.
+// Lists the overridden declarations, and the unmatched and redundant ones if asked.
 pub fn findings(
   file: SourceFile,
   sheet: Stylesheet,
   features: [Feature],
   lists_unmatched: Bool,
+  lists_redundant: Bool,
 ) -> Findings {
   proved require points_into(sheet, file.text)
   claim are_entries(
     result.entries,
-    sheet.declarations.filter(each => is_listed(sheet, each, features, lists_unmatched)),
+    sheet.declarations.filter(
+      each => is_listed(sheet, each, features, lists_unmatched) or result.redundant.has(each.offset)
+    ),
     file,
     sheet,
     features,
   )
+  claim lists_redundant or result.redundant.is_empty()
+  claim every declaration in sheet.declarations {
+    if result.redundant.has(declaration.offset) { is_redundant(sheet, declaration, features) }
+  }
+
   claim never panics except [too_many_conditions, "deep recursion"]
   claim terminates
 
   verdicts = overrides.judge(sheet, features)
+  repeats = if lists_redundant {
+    redundancy.find(sheet, features, verdicts)
+  } else {
+    List.filled<Repeat?>(verdicts.size, none)
+  }
+
   places = source.places(file.text, sheet.declarations.map(declaration => declaration.offset))
-  var entries = List<Text>()
+  var entries = List<Text>(), redundant = List<Size>()
   for index, declaration in sheet.declarations {
     invariant are_entries(
       entries,
-      sheet.declarations[..index].filter(each => is_listed(sheet, each, features, lists_unmatched)),
+      sheet.declarations[..index].filter(
+        each => is_listed(sheet, each, features, lists_unmatched) or redundant.has(each.offset)
+      ),
       file,
       sheet,
       features,
@@ -131,11 +160,17 @@ pub fn findings(
       }
       :unmatched if lists_unmatched =>
         entries.push(unmatched_entry(file.name, places[index], declaration.property))
+      :needed(_) if repeats[index] is some(repeat) => {
+        reason = repeat_example(repeat, features, places[repeat.runner_up].show())
+        entries.push(redundant_entry(file.name, places[index], declaration.property, reason))
+        redundant.push(declaration.offset)
+      }
       :unmatched | :needed(_) => {}
     }
   }
 
-  Findings { entries, summary: summary(verdicts) }
+  redundant_count: Size? = if lists_redundant { redundant.size } else { none }
+  Findings { entries, redundant, summary: summary(verdicts, redundant_count) }
 }
 
 // The harm that the list must never do: whichever of its declarations the user deletes, every
@@ -168,22 +203,35 @@ fn unmatched_entry(file_name: Str, place: Place, property: Property) -> Text {
   "{file_name}:{place.show()}: unmatched: {property.word} matches no feature at any zoom\n"
 }
 
+fn redundant_entry(file_name: Str, place: Place, property: Property, reason: Str) -> Text {
+  "{file_name}:{place.show()}: redundant: {property.word} only repeats the value it beats\n  {reason}\n"
+}
+
 fn example(loss: Loss, features: [Feature], winner_place: Str) -> Text {
-  scene = "{describe(features[loss.scene.feature])} at zoom {loss.scene.zoom}"
   reason = if loss.winner.rank == loss.rank {
     "comes later with the same rank, {loss.rank}"
   } else {
     "has rank {loss.winner.rank} against {loss.rank}"
   }
 
-  "for {scene}, the one at {winner_place} {reason}"
+  "for {show_scene(loss.scene, features)}, the one at {winner_place} {reason}"
 }
 
-fn summary(verdicts: [Verdict]) -> Text {
+fn repeat_example(repeat: Repeat, features: [Feature], runner_up_place: Str) -> Text {
+  "for {show_scene(repeat.scene, features)}, the one at {runner_up_place} also gives {repeat.value}"
+}
+
+fn show_scene(scene: Scene, features: [Feature]) -> Text {
+  "{describe(features[scene.feature])} at zoom {scene.zoom}"
+}
+
+// `redundant` is none unless those were asked for.
+fn summary(verdicts: [Verdict], redundant: Size?) -> Text {
   overridden = verdicts.count(verdict => verdict is :overridden(_))
   unmatched = verdicts.count(verdict => verdict is :unmatched)
   total = verdicts.size.with_noun("declaration", "declarations")
-  "{total}: {overridden.with_commas()} overridden, {unmatched.with_commas()} unmatched\n"
+  more = redundant.map(count => ", {count.with_commas()} redundant") else ""
+  "{total}: {overridden.with_commas()} overridden, {unmatched.with_commas()} unmatched{more}\n"
 }
 
 fn describe(feature: Feature) -> Text { "{show_name(feature.id)} ({show_name(feature.layer)})" }

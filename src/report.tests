@@ -274,7 +274,7 @@ fn really_drawn(style: Str, things: [Thing]) -> Text {
 
 fn really_found(style: Str, things: [Thing], lists_unmatched: Bool) -> Findings {
   file = SourceFile { name: "s", text: style }
-  findings(file, parser.parse(style), read_things(things), lists_unmatched)
+  findings(file, parser.parse(style), read_things(things), lists_unmatched, false)
 }
 
 // Does what a user would: goes to each entry's line and column, and deletes up to the semicolon.
