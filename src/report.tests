@@ -2,7 +2,7 @@
 // multiplies nested selectors out, and calls none of the program's code.
 import random
 import ./features { parse }
-import ./layouts { Layout, lay_out }
+import ./layouts { Layout, lay_out, one_of }
 import ./parser
 
 table Layer | text: Str {
@@ -35,9 +35,10 @@ type Lanes = Int where 1 <= it <= 4
 type Span = known(Lanes) | garbled
 data Thing { id: u8, is_road: Bool, kind: Kind?, lanes: Lanes?, span: Span? }
 
-// What's added to 100 * piece, to make a declaration's value.
+// What's added to its base, to make a declaration's value.
 table Source | text: Str {
   fixed      | "zoom"
+  capped     | "min(zoom, 9)"
   span       | "number(span)"
   fading     | "if(zoom < number(span) * 7, zoom, -999999)"
   either     | "first(number(span), 6 / (number(lanes) - 1))"
@@ -48,9 +49,10 @@ table Source | text: Str {
 type Step = open(Pick, Pick?) | close | set(Setting) | set_both | set_from(Setting, Source)
 
 // A chain has one selector from each enclosing rule.
-data Written { piece: Int, setting: Setting, source: Source, chains: List<List<Pick>> }
+data Written { piece: Int, base: Int, setting: Setting, source: Source, chains: List<List<Pick>> }
 
-data Model { pieces: List<Text>, written: List<Written> }
+// A declaration's base is its piece times `spread`, so values can be alike only if that's 0.
+data Model { spread: Int, pieces: List<Text>, written: List<Written> }
 
 fn Pick.text(self) -> Text {
   joined = "{@layer.text}{@filters[0].text}{@filters[1].text}"
@@ -78,6 +80,7 @@ fn Written.value(self, thing: Thing, zoom: Int) -> Int? {
   span: Int? = if thing.span is some(:known(number)) { number } else { none }
   added: Int? = match @source {
     :fixed => zoom
+    :capped => min(zoom, 9)
     :span => span
     :fading => if span is some(number) and zoom < number * 7 { zoom } else { none }
     :either if span is none and thing.lanes is some(lanes) and lanes > 1 => 6 / (lanes - 1)
@@ -85,7 +88,7 @@ fn Written.value(self, thing: Thing, zoom: Int) -> Int? {
     :late => if zoom < 15 { thing.lanes } else { 0 }
   }
 
-  @piece * 100 + try added
+  @base + try added
 }
 
 fn Source.has_its_attributes(self, thing: Thing) -> Bool {
@@ -112,8 +115,8 @@ fn Thing.json(self) -> Text {
   "\{\"id\": {@id}, \"layer\": \"{@layer()}\", \"attributes\": {attributes}}"
 }
 
-fn build(steps: [Step]) -> Model {
-  var model = Model { pieces: ["* \{"], written: [] }
+fn build(steps: [Step], spread: Int = 100) -> Model {
+  var model = Model { spread, pieces: ["* \{"], written: [] }
   var open: List<List<List<Pick>>> = [[[]]]
   for step in steps {
     chains = copy open[open.size - 1]
@@ -138,9 +141,9 @@ fn build(steps: [Step]) -> Model {
 }
 
 fn Model.set(edit self, setting: Setting, source: Source, take chains: List<List<Pick>>) {
-  piece = @pieces.size
-  @pieces.push("{setting.name}: {piece}00 + {source.text};")
-  @written.push(Written { piece, setting, source, chains })
+  (piece, base) = (@pieces.size, @pieces.size * @spread)
+  @pieces.push("{setting.name}: {base} + {source.text};")
+  @written.push(Written { piece, base, setting, source, chains })
 }
 
 // Returns (layers, attributes, zooms, piece) for each chain that matches, lowest first. The
@@ -233,14 +236,69 @@ fn reason(winner: (Int, Int, Int, Int), loser: (Int, Int, Int, Int)) -> Text {
   }
 }
 
-// Returns all that `check` should print.
-fn Model.report(self, things: [Thing], places: [Text], lists_unmatched: Bool) -> Text {
+// Returns the example, if the declaration is redundant in the words of README.md.
+fn Model.repeat(self, own: Written, things: [Thing], places: [Text]) -> Text? {
+  var examples = List<Text>()
+  for thing in things {
+    for zoom in 0..=22 {
+      entries = @entries(own.setting, thing, zoom)
+      if entries.last()?.3 != own.piece { continue }
+      runner_up = try entries.last_where(entry => entry.3 != own.piece)?.3
+      value = try @written.first_where(each => each.piece == runner_up)?.value(thing, zoom)
+      if own.value(thing, zoom) != value { return none }
+      examples.push(
+        "for {thing.name()} at zoom {zoom}, the one at {places[runner_up]} also gives {value}"
+      )
+    }
+  }
+
+  examples.first()
+}
+
+// Returns the pieces to list as redundant. It tries each deletion, and draws everything again.
+fn Model.redundant(self, things: [Thing], places: [Text]) -> List<Int> {
   fates = @fates(things, places)
+  winners = @written.filter(each => fates.get(each.piece) is some(:wins))
+  candidates =
+    winners.filter(each => @repeat(each, things, places) is not none).map(each => each.piece)
+  before = @drawn(things)
+  if @drawn_without(winners, candidates, things) == before { return candidates }
+
+  var listed = List<Int>()
+  loop {
+    count = listed.size
+    for piece in candidates {
+      if not listed.has(piece) and @drawn_without(winners, listed + [piece], things) == before {
+        listed.push(piece)
+      }
+    }
+
+    if listed.size == count { return listed }
+  }
+}
+
+fn Model.drawn_without(self, winners: [Written], pieces: [Int], things: [Thing]) -> Text {
+  Model { ..self, written: winners.filter(each => not pieces.has(each.piece)) }.drawn(things)
+}
+
+// Returns all that `check` should print.
+fn Model.report(
+  self,
+  things: [Thing],
+  places: [Text],
+  lists_unmatched: Bool,
+  lists_redundant: Bool = false,
+) -> Text {
+  fates = @fates(things, places)
+  redundant: List<Int> = if lists_redundant { @redundant(things, places) } else { [] }
   var text = "", overridden = 0, unmatched = 0
   for each in @written {
     (place, word) = (places[each.piece], each.setting.name)
     match fates.get(each.piece) {
-      some(:wins) => {}
+      some(:wins) => if redundant.has(each.piece)
+          and @repeat(each, things, places) is some(example) {
+        text.add("s:{place}: redundant: {word} only repeats the value it beats\n  {example}\n")
+      }
       none => {
         unmatched += 1
         if lists_unmatched {
@@ -255,7 +313,8 @@ fn Model.report(self, things: [Thing], places: [Text], lists_unmatched: Bool) ->
   }
 
   noun = if @written.size == 1 { "declaration" } else { "declarations" }
-  "{text}{@written.size} {noun}: {overridden} overridden, {unmatched} unmatched\n"
+  more: Text = if lists_redundant { ", {redundant.size} redundant" } else { "" }
+  "{text}{@written.size} {noun}: {overridden} overridden, {unmatched} unmatched{more}\n"
 }
 
 fn read_things(things: [Thing]) -> List<Feature> {
@@ -272,9 +331,14 @@ fn really_drawn(style: Str, things: [Thing]) -> Text {
   text
 }
 
-fn really_found(style: Str, things: [Thing], lists_unmatched: Bool) -> Findings {
+fn really_found(
+  style: Str,
+  things: [Thing],
+  lists_unmatched: Bool,
+  lists_redundant: Bool = false,
+) -> Findings {
   file = SourceFile { name: "s", text: style }
-  findings(file, parser.parse(style), read_things(things), lists_unmatched, false)
+  findings(file, parser.parse(style), read_things(things), lists_unmatched, lists_redundant)
 }
 
 // Does what a user would: goes to each entry's line and column, and deletes up to the semicolon.
@@ -334,4 +398,45 @@ test "deleting what's at the reported places changes nothing, and leaves nothing
     expect really_drawn(after, things) == really_drawn(before, things)
     expect really_found(after, things, lists_unmatched).entries.is_empty()
   }
+}
+
+// Also deletes what's listed, as a user would.
+fn expect_redundant_as_modeled(steps: [Step], things: [Thing], seed: u64, lists_unmatched: Bool) {
+  model = build(steps, spread: 0)
+  layout = model.laid_out(seed)
+  found = really_found(layout.text, things, lists_unmatched, lists_redundant: true)
+  expect (layout.text, found.entries.join("") + found.summary)
+    == (layout.text, model.report(things, layout.places, lists_unmatched, lists_redundant: true))
+  expect really_drawn(delete_listed(layout.text, found.entries), things)
+    == really_drawn(layout.text, things)
+}
+
+test "check --redundant agrees with the model, and what it lists can be deleted" (
+  steps: List<Step>,
+  things: List<Thing>,
+  seed: u64,
+  lists_unmatched: Bool,
+) {
+  expect_redundant_as_modeled(steps, things, seed, lists_unmatched)
+}
+
+// Short selectors, one property and few kinds of value make declarations fall back on each other.
+test "the same holds where many declarations repeat each other" (things: [Thing; 6], seed: u64) {
+  var rng = random.new(seed), steps = List<Step>()
+  sources: List<Source> = [:fixed, :capped, one_of(edit rng, Source.all)]
+  for _ in 0..rng.between(3, 9) {
+    picks = List.filled_by(2, _ => Pick {
+      layer: one_of(edit rng, [Layer.anything, :anything, :road]),
+      filters: [one_of(edit rng, Filter.all), :nothing],
+    })
+
+    steps.push(:open(picks[0], if rng.chance(0.3) { picks[1] } else { none }))
+    for _ in 0..one_of(edit rng, [1, 1, 1, 2]) {
+      steps.push(:set_from(:width, one_of(edit rng, sources)))
+    }
+
+    if rng.chance(0.6) { steps.push(:close) }
+  }
+
+  expect_redundant_as_modeled([Step.set(:width)] + steps, things, seed, false)
 }
