@@ -38,6 +38,7 @@ data Thing { id: u8, is_road: Bool, kind: Kind?, lanes: Lanes?, span: Span? }
 // What's added to its base, to make a declaration's value.
 table Source | text: Str {
   fixed      | "zoom"
+  two        | "2"
   capped     | "min(zoom, 9)"
   span       | "number(span)"
   fading     | "if(zoom < number(span) * 7, zoom, -999999)"
@@ -80,6 +81,7 @@ fn Written.value(self, thing: Thing, zoom: Int) -> Int? {
   span: Int? = if thing.span is some(:known(number)) { number } else { none }
   added: Int? = match @source {
     :fixed => zoom
+    :two => 2
     :capped => min(zoom, 9)
     :span => span
     :fading => if span is some(number) and zoom < number * 7 { zoom } else { none }
@@ -421,9 +423,16 @@ test "check --redundant agrees with the model, and what it lists can be deleted"
 }
 
 // Short selectors, one property and few kinds of value make declarations fall back on each other.
-test "the same holds where many declarations repeat each other" (things: [Thing; 6], seed: u64) {
+test "the same holds where many declarations repeat each other" (drawn: [Thing; 4], seed: u64) {
+  // Each thing comes after a twin that fits the same selectors, and whose span is 2.
+  things = drawn.map(thing => Thing { ..thing, span: :known(2) }) + drawn
   var rng = random.new(seed), steps = List<Step>()
-  sources: List<Source> = [:fixed, :capped, one_of(edit rng, Source.all)]
+  sources: List<Source> = if rng.chance(0.5) {
+    [:fixed, :capped, one_of(edit rng, Source.all)]
+  } else {
+    [:two, :two, :span, :either]
+  }
+
   for _ in 0..rng.between(3, 9) {
     picks = List.filled_by(2, _ => Pick {
       layer: one_of(edit rng, [Layer.anything, :anything, :road]),
@@ -438,5 +447,5 @@ test "the same holds where many declarations repeat each other" (things: [Thing;
     if rng.chance(0.6) { steps.push(:close) }
   }
 
-  expect_redundant_as_modeled([Step.set(:width)] + steps, things, seed, false)
+  expect_redundant_as_modeled([Step.set_from(:width, sources[0])] + steps, things, seed, false)
 }
