@@ -2,10 +2,10 @@
 # Runs the built program, $PROGRAM, on large inputs. It runs in an empty folder.
 set -eu
 
-# Runs check, which has to find something, and compares its summary.
+# Runs check, which has to find something, and compares its summary. An option may follow that.
 expect_summary() {
   code=0
-  timeout 60 "$PROGRAM" check "$1" "$2" > out || code=$?
+  timeout 60 "$PROGRAM" check "$1" "$2" ${4:-} > out || code=$?
   if [ "$code" != 1 ] || [ "$(tail -n 1 out)" != "$3" ]; then
     echo "check $1 $2: expected '$3', but got exit code $code and '$(tail -n 1 out)'"
     exit 1
@@ -32,6 +32,7 @@ awk 'BEGIN {
   }
 }' > style
 expect_summary style features '5,020 declarations: 20 overridden, 0 unmatched'
+expect_summary style features '5,020 declarations: 20 overridden, 0 unmatched, 0 redundant' --redundant
 timeout 60 "$PROGRAM" resolve style features --zoom 10 > out
 [ "$(grep -c '^  width: 5$' out)" = 100000 ]
 [ "$(grep -c '^  dash: 2$' out)" = 49999 ]
@@ -58,11 +59,23 @@ timeout 60 "$PROGRAM" resolve style features --zoom 10 > out 2> err
 [ "$(grep -c '^  label: "Street \([0-9]*\), \1.5"$' out)" = 100000 ]
 [ "$(cat err)" = 'style:99:30: warning: width has no value for 1 feature, first 99999 (road)' ]
 
+# The same features, whose values have to be compared one by one. Each kind's label repeats the name.
+# Its width repeats the length, except for the very last feature. Its colors can't both go.
+awk 'BEGIN {
+  print "#road { label: text(name); width: number(length) }"
+  for (kind = 0; kind < 50; kind++) {
+    print "#road[kind = " kind "] { color: red; color: red; [zoom > 9] {"
+    print "  label: join(\"Street \", number(length) - 0.5); width: min(number(length), 99999) } }"
+  }
+}' > style
+expect_summary style features '202 declarations: 50 overridden, 0 unmatched, 99 redundant' --redundant
+
 echo '[{"id": 1, "layer": "a", "attributes": {"lanes": 3}}]' > one
 
 # 200,000 declarations on one line.
 awk 'BEGIN { printf "#a{"; for (i = 0; i < 200000; i++) printf "width:1;"; print "}" }' > style
 expect_summary style one '200,000 declarations: 199,999 overridden, 0 unmatched'
+expect_summary style one '200,000 declarations: 199,999 overridden, 0 unmatched, 0 redundant' --redundant
 
 # Lists nested 10,000 deep, which would be 2^10,000 selectors if they were multiplied out.
 awk 'BEGIN {
