@@ -219,6 +219,26 @@ pub fn standings(
 
   var ranked = List<(Rank, Size)>()
   for index, declaration in sheet.declarations {
+    invariant every entry in ranked {
+      entry.1 < index and outcome.ranks[sheet.declarations[entry.1].rule] == entry.0
+    }
+
+    invariant every entry in ranked {
+      sheet.declarations[entry.1].property == property
+        and is_defined(sheet.declarations[entry.1], feature, zoom)
+    }
+
+    invariant every done in 0..index {
+      if sheet.declarations[done].property == property
+          and matches(sheet, sheet.declarations[done], feature, zoom) {
+        any entry in ranked { entry.1 == done }
+      }
+    }
+
+    invariant every later in 0..ranked.size {
+      every earlier in 0..later { ranked[earlier].1 != ranked[later].1 }
+    }
+
     if declaration.property == property
         and outcome.ranks[declaration.rule] is some(rank)
         and declaration.has_value(feature, zoom) {
@@ -227,7 +247,31 @@ pub fn standings(
   }
 
   ranked.sort()
-  ranked.reversed().map(((_, index)) => index)
+  prove every later in 0..ranked.size {
+    every earlier in 0..later { ranked[earlier].1 != ranked[later].1 }
+  }
+
+  prove every later in 0..ranked.size {
+    every earlier in 0..later { ranked[earlier] < ranked[later] }
+  }
+
+  prove every later in 0..ranked.size {
+    every earlier in 0..later {
+      beats(
+        sheet.rules,
+        sheet.declarations[ranked[later].1],
+        sheet.declarations[ranked[earlier].1],
+        feature,
+        zoom,
+      )
+    }
+  }
+
+  order = ranked.reversed().map(((_, index)) => index)
+  prove order.size == ranked.size
+    and every place in 0..order.size { order[place] == ranked[ranked.size - 1 - place].1 }
+  prove every place, entry in ranked { order[ranked.size - 1 - place] == entry.1 }
+  order
 }
 
 // A property is set if any declaration of it matches, and then it has the winner's value.
@@ -276,4 +320,16 @@ pub proof fn winner_is_unique(
   require holds(sheet, a) and holds(sheet, b) and a.property == b.property
   require wins(sheet, a, feature, zoom) and wins(sheet, b, feature, zoom)
   claim identical(a, b)
+}
+
+pub proof fn match_has_value(sheet: Stylesheet, index: Size, feature: Feature, zoom: Zoom) {
+  require index < sheet.declarations.size
+    and matches(sheet, sheet.declarations[index], feature, zoom)
+  claim sheet.declarations[index].value(feature, zoom) is not none
+
+  prove every rule in 0..sheet.rules.size {
+    if rule_rank(sheet.rules, rule, feature, zoom) is not none {
+      allows_zoom(sheet.rules, rule, zoom)
+    }
+  }
 }

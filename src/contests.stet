@@ -37,14 +37,22 @@ pub fn choose_deletions(contests: [Contest], candidates: [Bool]) -> List<Bool> {
   }
 
   claim if are_unchanged(contests, candidates) { result == candidates }
+  claim terminates
 
   if changes_nothing(contests, candidates) { return candidates }
 
   // Deleting one can uncover a value that another agrees with, so it may take several rounds.
   var deleted = List.filled(candidates.size, false), is_growing = true
   while is_growing {
+    invariant deleted.size == candidates.size and are_unchanged(contests, deleted)
+    decreases deleted.count(is_deleted => not is_deleted) + Int(is_growing)
+
+    spec left = deleted.count(is_deleted => not is_deleted)
     is_growing = false
     for index, is_candidate in candidates {
+      invariant deleted.size == candidates.size and are_unchanged(contests, deleted)
+      invariant deleted.count(is_deleted => not is_deleted) + Int(is_growing) <= left
+
       if not is_candidate or deleted[index] { continue }
       deleted[index] = true
       if changes_nothing(contests, deleted) { is_growing = true } else { deleted[index] = false }

@@ -1,7 +1,8 @@
 // Tells when two features look the same to a stylesheet, so that only one has to be checked.
-import ./cascade { beats, matches, rule_rank, wins }
+import ./cascade { are_standings, beats, matches, rule_rank, wins }
 import ./features { Feature }
 import ./formulas { ZoomSet }
+import ./properties { Property }
 import ./selectors { best_rank }
 import ./stylesheet { Rule, Stylesheet, are_formulas, is_defined }
 import ./zooms { Zoom, max_zoom }
@@ -111,15 +112,21 @@ fn add_selectors(
   fits_any
 }
 
+pub spec fn is_group(
+  profile: Profile,
+  group: [Size],
+  sheet: Stylesheet,
+  features: [Feature],
+) -> Bool {
+  group.size > 0 and every index in group {
+    index < features.size and describes(profile, sheet, features[index])
+  }
+}
+
 // Returns the indexes of the features that have each profile. The groups are in the order of their
 // first features, and each is in the order of the file.
 pub fn lookalikes(sheet: Stylesheet, features: [Feature]) -> Map<Profile, List<Size>> {
-  claim every profile, group in result {
-    group.size > 0 and every index in group {
-      index < features.size and describes(profile, sheet, features[index])
-    }
-  }
-
+  claim every profile, group in result { is_group(profile, group, sheet, features) }
   claim every index in 0..features.size {
     any _, group in result { group.has(index) }
   }
@@ -192,5 +199,28 @@ pub proof fn same_profile_same_fate(
   } by {
     same_profile_same_rank(sheet, profile, a, b, other.rule, zoom)
     same_profile_same_match(sheet, profile, a, b, position, zoom)
+  }
+}
+
+pub proof fn same_profile_same_standings(
+  sheet: Stylesheet,
+  profile: Profile,
+  a: Feature,
+  b: Feature,
+  order: [Size],
+  property: Property,
+  zoom: Zoom,
+) {
+  require describes(profile, sheet, a) and describes(profile, sheet, b)
+  require are_standings(order, sheet, property, a, zoom)
+  claim are_standings(order, sheet, property, b, zoom)
+
+  prove every index, declaration in sheet.declarations {
+    matches(sheet, declaration, a, zoom) == matches(sheet, declaration, b, zoom)
+      and rule_rank(sheet.rules, declaration.rule, a, zoom)
+        == rule_rank(sheet.rules, declaration.rule, b, zoom)
+  } by {
+    same_profile_same_rank(sheet, profile, a, b, declaration.rule, zoom)
+    same_profile_same_match(sheet, profile, a, b, index, zoom)
   }
 }

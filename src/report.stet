@@ -3,7 +3,7 @@ import ./cascade
 import ./features { Feature }
 import ./overrides { Loss, Scene, Verdict, ever_matches, ever_wins }
 import ./properties { Property }
-import ./redundancy { Repeat, is_redundant }
+import ./redundancy { Repeat, is_redundant, keeps_every_value }
 import ./selectors { too_many_conditions }
 import ./source { Place, SourceFile, column_at, line_at }
 import ./stylesheet { Declaration, Stylesheet, holds, points_into }
@@ -53,9 +53,9 @@ fn warning(file_name: Str, place: Place, property: Property, count: Size, first:
   "{file_name}:{place.show()}: warning: {property.word} has no value for {counted}, first {describe(first)}"
 }
 
-// Each entry is the lines about one declaration. `redundant` has the offsets of the declarations
-// that are listed as that.
-pub data Findings { entries: List<Text>, redundant: List<Size>, summary: Text }
+// Each entry is the lines about one declaration. `repeats` has an item for each declaration, which
+// is none unless it's listed as redundant.
+pub data Findings { entries: List<Text>, repeats: List<Repeat?>, summary: Text }
 
 // It's listed as overridden or unmatched, which a declaration that wins anywhere never is.
 spec fn is_listed(
@@ -66,6 +66,19 @@ spec fn is_listed(
 ) -> Bool {
   not ever_wins(sheet, declaration, features)
     and (lists_unmatched or ever_matches(sheet, declaration, features))
+}
+
+spec fn has_entry(
+  sheet: Stylesheet,
+  declaration: Declaration,
+  features: [Feature],
+  lists_unmatched: Bool,
+  repeats: [Repeat?],
+) -> Bool {
+  is_listed(sheet, declaration, features, lists_unmatched)
+    or any index, each in sheet.declarations {
+      each.offset == declaration.offset and index < repeats.size and repeats[index] is not none
+    }
 }
 
 // The first line of a declaration's entry.
@@ -114,20 +127,23 @@ pub fn findings(
   lists_redundant: Bool,
 ) -> Findings {
   proved require points_into(sheet, file.text)
+  claim result.repeats.size == sheet.declarations.size
   claim are_entries(
     result.entries,
     sheet.declarations.filter(
-      each => is_listed(sheet, each, features, lists_unmatched) or result.redundant.has(each.offset)
+      each => has_entry(sheet, each, features, lists_unmatched, result.repeats)
     ),
     file,
     sheet,
     features,
   )
-  claim lists_redundant or result.redundant.is_empty()
-  claim every declaration in sheet.declarations {
-    if result.redundant.has(declaration.offset) { is_redundant(sheet, declaration, features) }
+  claim every index, declaration in sheet.declarations {
+    if result.repeats[index] is not none {
+      lists_redundant and is_redundant(sheet, declaration, features)
+    }
   }
 
+  claim keeps_every_value(sheet, features, result.repeats)
   claim never panics except [too_many_conditions, "deep recursion"]
   claim terminates
 
@@ -139,12 +155,12 @@ pub fn findings(
   }
 
   places = source.places(file.text, sheet.declarations.map(declaration => declaration.offset))
-  var entries = List<Text>(), redundant = List<Size>()
+  var entries = List<Text>()
   for index, declaration in sheet.declarations {
     invariant are_entries(
       entries,
       sheet.declarations[..index].filter(
-        each => is_listed(sheet, each, features, lists_unmatched) or redundant.has(each.offset)
+        each => has_entry(sheet, each, features, lists_unmatched, repeats)
       ),
       file,
       sheet,
@@ -153,6 +169,8 @@ pub fn findings(
 
     prove is_listed(sheet, declaration, features, lists_unmatched)
       == (verdicts[index] is :overridden(_) or (lists_unmatched and verdicts[index] is :unmatched))
+    prove has_entry(sheet, declaration, features, lists_unmatched, repeats)
+      == (is_listed(sheet, declaration, features, lists_unmatched) or repeats[index] is not none)
     match verdicts[index] {
       :overridden(loss) => {
         reason = example(loss, features, places[loss.winner.declaration].show())
@@ -163,14 +181,13 @@ pub fn findings(
       :needed(_) if repeats[index] is some(repeat) => {
         reason = repeat_example(repeat, features, places[repeat.runner_up].show())
         entries.push(redundant_entry(file.name, places[index], declaration.property, reason))
-        redundant.push(declaration.offset)
       }
       :unmatched | :needed(_) => {}
     }
   }
 
-  redundant_count: Size? = if lists_redundant { redundant.size } else { none }
-  Findings { entries, redundant, summary: summary(verdicts, redundant_count) }
+  redundant: Size? = if lists_redundant { repeats.count(each => each is not none) } else { none }
+  Findings { entries, repeats, summary: summary(verdicts, redundant) }
 }
 
 // The harm that the list must never do: whichever of its declarations the user deletes, every
@@ -193,6 +210,46 @@ pub proof fn listed_ones_can_be_deleted(
       and cascade.resolve(pruned, feature, zoom) returns after {
     after == before
   }
+}
+
+// The same with the redundant ones, if the user deletes every declaration that has an entry.
+// `repeats` is as `findings` returns it.
+pub proof fn all_entries_can_be_deleted(
+  sheet: Stylesheet,
+  pruned: Stylesheet,
+  features: [Feature],
+  lists_unmatched: Bool,
+  repeats: [Repeat?],
+  feature: Feature,
+  zoom: Zoom,
+) {
+  require repeats.size == sheet.declarations.size and keeps_every_value(sheet, features, repeats)
+  require features.any(each => identical(each, feature)) and identical(pruned.rules, sheet.rules)
+  require every declaration in pruned.declarations { holds(sheet, declaration) }
+  require every declaration in sheet.declarations {
+    holds(pruned, declaration) != has_entry(sheet, declaration, features, lists_unmatched, repeats)
+  }
+
+  claim if cascade.resolve(sheet, feature, zoom) returns before
+      and cascade.resolve(pruned, feature, zoom) returns after {
+    after == before
+  }
+
+  prove every index, declaration in sheet.declarations {
+    has_entry(sheet, declaration, features, lists_unmatched, repeats)
+      == (is_listed(sheet, declaration, features, lists_unmatched) or repeats[index] is not none)
+  }
+
+  redundancy.heirs_draw_the_same(
+    sheet,
+    pruned,
+    features,
+    repeats,
+    feature,
+    zoom,
+    cascade.resolve(sheet, feature, zoom),
+    cascade.resolve(pruned, feature, zoom),
+  )
 }
 
 fn overridden_entry(file_name: Str, place: Place, property: Property, reason: Str) -> Text {
@@ -221,7 +278,7 @@ fn repeat_example(repeat: Repeat, features: [Feature], runner_up_place: Str) -> 
   "for {show_scene(repeat.scene, features)}, the one at {runner_up_place} also gives {repeat.value}"
 }
 
-fn show_scene(scene: Scene, features: [Feature]) -> Text {
+inline fn show_scene(scene: Scene, features: [Feature]) -> Text {
   "{describe(features[scene.feature])} at zoom {scene.zoom}"
 }
 
