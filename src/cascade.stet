@@ -247,13 +247,6 @@ pub fn standings(
   }
 
   ranked.sort()
-  prove every later in 0..ranked.size {
-    every earlier in 0..later { ranked[earlier].1 != ranked[later].1 }
-  }
-
-  prove every later in 0..ranked.size {
-    every earlier in 0..later { ranked[earlier] < ranked[later] }
-  }
 
   prove every later in 0..ranked.size {
     every earlier in 0..later {

@@ -44,7 +44,6 @@ pub fn choose_deletions(contests: [Contest], candidates: [Bool]) -> List<Bool> {
   // Deleting one can uncover a value that another agrees with, so it may take several rounds.
   var deleted = List.filled(candidates.size, false), is_growing = true
   while is_growing {
-    invariant deleted.size == candidates.size and are_unchanged(contests, deleted)
     decreases deleted.count(is_deleted => not is_deleted) + Int(is_growing)
 
     spec left = deleted.count(is_deleted => not is_deleted)

@@ -139,9 +139,6 @@ pub fn find(sheet: Stylesheet, features: [Feature], verdicts: [Verdict]) -> List
     },
   )
 
-  prove listed.size == deleted.size
-    and every index in 0..listed.size { (listed[index] is not none) == deleted[index] }
-  prove every contest in survey.contests { is_unchanged(contest, deleted) }
   prove every feature in features {
     every zoom in 0..=max_zoom {
       every index, winner in sheet.declarations {
@@ -152,7 +149,6 @@ pub fn find(sheet: Stylesheet, features: [Feature], verdicts: [Verdict]) -> List
     }
   } by {
     if wins(sheet, winner, feature, zoom) {
-      prove ever_wins(sheet, winner, features)
       settled_has_heir(survey, sheet, features, verdicts, deleted, listed, index, feature, zoom)
     }
   }
@@ -200,7 +196,6 @@ fn observe_group(
   }
 
   for zoom in 0..max_zoom + 1 {
-    invariant is_sound(survey, sheet, features) and only_grows(old survey, survey)
     invariant every index in group {
       every done in 0..zoom { covers(survey, sheet, verdicts, features[index], done) }
     }
@@ -363,8 +358,6 @@ fn compare(
       or sheet.declarations[each].value(feature, zoom) == value,
   })
 
-  prove is_contest_of(contest, sheet, needed, feature, zoom)
-  prove is_well_formed(contest, sheet.declarations.size)
   survey.contests.add(contest)
   if survey.evidence[winner] is :no_win {
     survey.evidence[winner] = :repeats(Repeat { scene, runner_up: order[1], value })

@@ -165,10 +165,6 @@ proof fn fixed_compare_alike(
   require order.size < 2 or sheet.declarations[order[1]].definition is :fixed(_)
   require every index in needed { sheet.declarations[index].definition is :fixed(_) }
   claim is_compared(survey, sheet, order, needed, b, zoom)
-
-  prove every index in needed {
-    agree(sheet, index, needed[0], a, zoom) == agree(sheet, index, needed[0], b, zoom)
-  }
 }
 
 proof fn compared_is_settled(
@@ -287,20 +283,4 @@ pub proof fn heirs_draw_the_same(
 
   require is_drawn_as(sheet, feature, zoom, before) and is_drawn_as(pruned, feature, zoom, after)
   claim after == before
-
-  prove every winner in sheet.declarations {
-    if wins(sheet, winner, feature, zoom) {
-      any heir in pruned.declarations {
-        heir.property == winner.property
-          and wins(pruned, heir, feature, zoom)
-          and heir.value(feature, zoom) == winner.value(feature, zoom)
-      }
-    }
-  }
-
-  prove every heir in pruned.declarations {
-    if wins(pruned, heir, feature, zoom) { after[Int(heir.property)] == heir.value(feature, zoom) }
-  }
-
-  prove every slot in 0..before.size { after[slot] == before[slot] }
 }

@@ -235,11 +235,6 @@ pub proof fn all_entries_can_be_deleted(
     after == before
   }
 
-  prove every index, declaration in sheet.declarations {
-    has_entry(sheet, declaration, features, lists_unmatched, repeats)
-      == (is_listed(sheet, declaration, features, lists_unmatched) or repeats[index] is not none)
-  }
-
   redundancy.heirs_draw_the_same(
     sheet,
     pruned,
