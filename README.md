@@ -27,6 +27,20 @@ declaration is *overridden* if it matches somewhere and loses everywhere it matc
 nowhere is *unmatched*, and is listed only with `--unmatched`. Both are judged on the features that
 you supply, so others might still need the declaration.
 
+With `--redundant`, `check` also lists and counts the declarations that win but add nothing. One is
+*redundant* if it wins somewhere, and wherever it wins, the runner-up gives the same value as
+`resolve` prints it. The runner-up is the best of the other declarations of that property that match
+there. Where there's none, nothing is repeated.
+
+    roads.style:3:22: redundant: color only repeats the value it beats
+      for B (road) at zoom 0, the one at 2:3 also gives #888888
+    3 declarations: 0 overridden, 0 unmatched, 1 redundant
+
+You can delete everything that `check` lists, all at once, and no supplied feature will change. So a
+redundant declaration is left out if it can't go along with the others. In `width: 1; width: 1` the
+first is listed as overridden, and the second has to stay. If you delete only some of what
+`--redundant` lists, one that you kept may take a redundant one's place, with a different value.
+
 The exit code is 0 for success, 1 if `check` listed something, 2 for a mistake in a file or on the
 command line, and 3 if the report couldn't be written. A closed pipe, as with `| head`, gives 141.
 A warning about bad data doesn't change it.
@@ -178,11 +192,15 @@ These hold for every stylesheet that has loaded, and every list of features that
   Finding the attributes that it names, and writing the line, are only tested.
 - **What `check` lists.** It has one entry, in the stylesheet's order, for each declaration that
   matches some feature at some zoom and wins for none. With `--unmatched`, it also has one for each
-  that matches none, and it has no others. An entry's first line has the right verdict, and a line
-  and column where the text has the name of that declaration's property. That it's the declaration
-  itself, and not another mention of the name, is only tested.
-- **Deleting.** Taking some or all of the listed declarations out of the loaded stylesheet changes
-  no property of any of the features at any zoom.
+  that matches none. Only with `--redundant` does it have any others. An entry's first line has the
+  right verdict, and a line and column where the text has the name of that declaration's property.
+  That it's the declaration itself, and not another mention of the name, is only tested.
+- **Redundant declarations.** One that's listed as redundant wins somewhere, and wherever it wins
+  there's a runner-up whose value is printed the same. That all the redundant ones are found, and
+  that one is left out only if it can't be deleted with the others, is only tested.
+- **Deleting.** Taking some or all of the overridden and unmatched declarations out of the loaded
+  stylesheet changes no property of any of the features at any zoom. Nor does taking out everything
+  that's listed with `--redundant`.
 - **No later failure.** A declaration that reads no attribute has a value at every zoom that its
   rule can match. Working out either command's report, and the warnings, ends and doesn't crash,
   whatever the attributes are, unless memory runs out or a rank reaches 2^63. That an expression's
@@ -241,3 +259,7 @@ if it has `zoom` or a curve in it. For 100,000 features with their own names, an
 | 200 labels that apply to every feature | 2.5 s | 1.5 s |
 | 50 of them are curves that read an attribute, and apply to every feature | 2 s | 10 s |
 | 200 rules, where 12 labels each read an attribute that's missing at random | 1.5 s | 9 s |
+
+`check --redundant` goes through the features a second time, so it takes about twice as long as
+`check`. While a declaration looks redundant, it compares values that read attributes for each
+feature and zoom. So with 50 such curves that all repeat each other, it takes four times as long.
