@@ -180,39 +180,42 @@ it. A ZOOM is a NUMBER from 0 to 22 with no decimal point, and a STRING is as in
 
 ## What's proved and what's tested
 ### Proved
-These hold for every stylesheet that has loaded, and every list of features that has been read.
+These hold for the stylesheet and the features as they were loaded. They all rest on two jobs that
+are [only tested](#only-tested): reading the files, and working out an expression's value, if it
+has one.
 
 - **Matching.** A selector matches exactly when the table of conditions says so, and numbers are
-  ordered by their exact digits. Its rank counts each condition once, under its own kind.
-- **The winner.** A property is set exactly when a declaration of it matches, which takes a value
-  as well as a matching rule. Its value comes from the one with the highest rank, counting inherited
-  conditions, and from the later one in a tie. It's worked out from that one feature alone. What
-  value an expression has, and whether it has one, is only tested.
-- **Warnings.** For each declaration, the count and the earliest feature follow the rule above.
-  Finding the attributes that it names, and writing the line, are only tested.
-- **What `check` lists.** It has one entry, in the stylesheet's order, for each declaration that
-  matches some feature at some zoom and wins for none. With `--unmatched`, it also has one for each
-  that matches none. Only with `--redundant` does it have any others. An entry's first line has the
-  right verdict, and a line and column where the text has the name of that declaration's property.
-  That it's the declaration itself, and not another mention of the name, is only tested.
-- **Redundant declarations.** One that's listed as redundant wins somewhere, and wherever it wins
-  there's a runner-up whose value is printed the same. That all the redundant ones are found, and
-  that one is left out only if it can't be deleted with the others, is only tested.
-- **Deleting.** Taking some or all of the overridden and unmatched declarations out of the loaded
-  stylesheet changes no property of any of the features at any zoom. Nor does taking out everything
-  that's listed with `--redundant`.
-- **No later failure.** A declaration that reads no attribute has a value at every zoom that its
-  rule can match. Working out either command's report, and the warnings, ends and doesn't crash,
-  whatever the attributes are, unless memory runs out or a rank reaches 2^63. That an expression's
-  200 levels fit on the stack is only tested.
+  compared by their exact digits. Its rank counts each condition once, under its own kind.
+- **The winner.** A property is set exactly when some declaration of it matches: its rule matches,
+  and it has a value. The one with the highest rank wins, counting inherited conditions, and the
+  later one wins a tie. No other feature affects the result.
+- **Warnings.** A feature counts against a declaration exactly when the declaration has no value
+  for it but would have won, and the feature has every attribute that it names. The count and the
+  first such feature are right. Finding those names is only tested.
+- **What `check` lists.** A declaration is listed as overridden exactly when it matches somewhere
+  and wins nowhere. With `--unmatched`, it's listed as unmatched exactly when it matches nowhere.
+  Each is listed once, in the stylesheet's order. Only `--redundant` adds other entries.
+- **Redundant declarations.** One that's listed as redundant wins somewhere, and wherever it wins,
+  the runner-up's value is printed the same. That none is missed, or left out when it could be
+  deleted with the others, is only tested.
+- **Deleting.** No supplied feature changes at any zoom if you delete some or all of the overridden
+  and unmatched declarations. None changes if you delete *everything* that `check --redundant`
+  lists, but deleting only part of that list can change one.
+- **No later failure.** A declaration that reads no attribute has a value wherever its rule matches.
+  Working out a report or the warnings always ends and doesn't crash, whatever the attributes are.
 
-These hold while a stylesheet is being loaded.
+These are about mistakes and places in the stylesheet.
 
-- **Types.** A parsed expression passes the type check exactly when it follows the typing rules
-  (`type_of` in src/expressions.stet). Working it out then gives a value of that type, or a mistake
-  to report. It can't crash, again given that 200 levels fit on the stack.
-- **Places.** A mistake is shown with the line and column of the byte that it's blamed on. That it's
-  blamed on the right byte is only tested.
+- **Types.** An expression passes the type check exactly when it follows the typing rules, which
+  are written out as `type_of` in src/expressions.stet. Working it out then gives a value of that
+  type, or a mistake to report, and doesn't crash.
+- **Places.** Lines and columns are counted correctly for a mistake, and for the first line of an
+  entry of `check`. The entry points at the name of its property. That it's the right mention of
+  that name, and that a mistake is blamed on the right spot, are only tested. So are line endings
+  other than a plain line feed.
+
+The proofs that nothing crashes assume that there's enough memory, that no rank reaches 2^63, and
+that an expression's 200 levels fit on the stack. The last of those is tested.
 
 ### Checked as it runs
 The proofs rely on these, and a bug that broke one would stop the program while it reads the files:
