@@ -45,3 +45,59 @@ Two smaller things:
 - `--redundant` can take far more than README.md's "about twice as long". With 100,000 features and
   30 declarations that read attributes and repeat each other, it took 3.1 s against 0.2 s.
 - A half in the fourth decimal place goes either way: `1.0005` prints as 1.001, but `0.5005` as 0.5.
+
+## 2027-01-06, a second review, at 17e0a22
+**No bug found.**
+
+### What I tried
+- About 18,000 drawn stylesheets with few distinct values, and up to 3,000 features, against a model
+  of which entries `--redundant` lists, and of their examples. In more than half, some had to be left
+  out, and 35 needed a second round. All agreed, and so did the debug and release builds.
+- The same stylesheets without `--redundant`, against a build from before the ticket (dd48e35). The
+  answers were the same, and on eight large inputs the times were about the same.
+- 2,000 nested expressions at every zoom, against exact fractions. The ticket's four mistakes, inside
+  values that read attributes. Near misses for colors and zooms, tiny numbers and escaped JSON keys.
+- A file rewritten during the run, a slow pipe, a link to itself, odd file names, a closed or
+  non-blocking output, a limit on the output's size, and a small stack.
+- 4 million features, 500,000 attributes on one feature, and a file of more than 1 GiB.
+
+### More gaps for the owner to decide
+README.md or NOTES.md allows each of these, or says nothing of it. The worst is first.
+
+1. **`check` can list a good declaration because of bad data, and doesn't say so.** Take a toll road
+   with `"lanes": 2`, and a free road B with `"lanes": "2;3"`:
+
+       #road { width: number(lanes) }
+       #road[toll] { width: 5 }
+
+   `check` calls line 1 overridden, while `resolve` warns that B's data cost it a win. Deleting it
+   also removes that warning, and B has no width even once its data is mended.
+2. **`--redundant` misses the ticket's own case if every road has a rule of its own.** This is gap 6
+   above, in an ordinary stylesheet. Take one minor road and one major road:
+
+       #road {
+         color: #888;
+         [kind = "minor"] { color: #888888 }
+         [kind = "major"] { color: #888888 }
+       }
+
+   It gives "1 overridden, 0 unmatched, 0 redundant". So the user deletes the general rule and keeps
+   both repeats, though deleting just the repeats would be safe too.
+3. **A number in quotes is a number to a value, but not to a selector.** With
+   `#road { width: 1; [lanes > 1] { width: number(lanes) } }`, a road with `"lanes": "4"` gets 1, with
+   no warning. OpenStreetMap's tags are all strings.
+4. **A stylesheet can be refused for a zoom at which its rule can never match.**
+   `#road[zoom >= 10], #rail[zoom >= 14] { #rail { width: zoom - 14 } }` gives "width must be 0 or
+   more, but this is -4 at zoom 10", though no rail gets there below 14.
+5. **A repeated key in the features file is refused with no place.** The whole message is
+   `f.json: has a duplicate key in an object`, which is little help among 100,000 features.
+6. **The features file has a limit of 1 GiB, which README.md doesn't mention.** A larger one is refused
+   clearly. One of 912 MB, with 4 million features, took 14 s and 11 GB of memory.
+7. **A fade from `transparent` goes through gray.** `linear(10: transparent, 12: white)` gives
+   `#80808080` at zoom 11, where CSS would give a half-transparent white.
+
+Two more cases of the slowness that the first review found:
+- One rule with a list of 10,000 ids, `[id = 0], [id = 1], … { fill: red }`, and 10,000 features:
+  `resolve` took 3 s, and `check` 65 s.
+- 200 rules like `#place[pop >= 1000] { label: text(name) }`, and 100,000 features: `check` took
+  1.7 s, and `--redundant` 31 s.
