@@ -627,3 +627,39 @@ test "a line that's written twice is listed once, so that one copy stays" with s
     CommandResult { exit_code: 1, stdout },
   )
 }
+
+test "bad data gets a warning though another attribute is missing" with scenarios {
+  style = `
+    #road {
+      width: 1;
+      width: first(number(x), number(y));
+    }
+
+    `
+  features = `
+    [
+    {"id": "A", "layer": "road", "attributes": {}},
+    {"id": "B", "layer": "road", "attributes": {"x": "2;3"}},
+    {"id": "C", "layer": "road", "attributes": {"x": "2;3", "y": 4}},
+    {"id": "D", "layer": "road", "attributes": {"x": -2}},
+    {"id": "E", "layer": "road", "attributes": {"x": null, "y": "wide"}}
+    ]
+
+    `
+  stdout = `
+    A (road)
+      width: 1
+    B (road)
+      width: 1
+    C (road)
+      width: 4
+    D (road)
+      width: 1
+    E (road)
+      width: 1
+
+    `
+  stderr = "a.style:3:3: warning: width has no value for 3 features, first B (road)\n"
+
+  expect_run("resolve a.style f.json --zoom 5", style, features, CommandResult { stdout, stderr })
+}
