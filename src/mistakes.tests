@@ -5,6 +5,7 @@ import ./features { Feature }
 import ./layouts { lay_out }
 import ./parser
 import ./terms { Flaw, Known, Sort, Term, Writer }
+import ./warnings
 
 table Setting  | word: Str      | sort: Sort {
   visible      | "visible"      | :truth
@@ -242,6 +243,8 @@ test "a value of the wrong type, or out of range at one of its zooms, is shown w
   }
 }
 
+fn is_reading(token: Str) -> Bool { token.cut('(') is ("text" | "number" | "color", some(_)) }
+
 test "a value that reads an attribute has only its types checked, and then agrees with the model" (
   seed: u64,
   has_slips: Bool,
@@ -252,9 +255,7 @@ test "a value that reads an attribute has only its types checked, and then agree
   if has_slips { sample.writer.slips = 0.1 }
 
   var term = sample.writer.term(setting.sort, 3)
-  while not sample.writer.tokens.any(
-    token => token.cut('(') is ("text" | "number" | "color", some(_))
-  ) {
+  while not sample.writer.tokens.any(token => is_reading(token)) {
     sample.writer.tokens.truncate(4)
     term = sample.writer.term(setting.sort, sample.writer.rng.below(4))
   }
@@ -275,6 +276,30 @@ test "a value that reads an attribute has only its types checked, and then agree
     }
 
     expect (style, declaration.value(feature, zoom)) == (style, expected)
+  }
+}
+
+test "a lost value gets a warning, unless a missing attribute may be all that's wrong" (seed: u64) {
+  var writer = Writer { rng: random.new(seed), slips: 0.0, reads: true }
+  one = features.parse(`[{"id": 1, "layer": "a", "attributes": ` + terms.attributes + "}]")
+  for _ in 0..10 {
+    setting = writer.pick(Setting.all)
+    writer.tokens.clear()
+    term = writer.term(setting.sort, writer.rng.between(1, 3))
+    if not writer.tokens.any(token => is_reading(token)) { continue }
+
+    style = "* \{ {setting.word}: {writer.tokens.join(" ")} }"
+    sheet = parser.parse(style)
+    lacks_one = writer.tokens.any(token => terms.is_missing(token))
+    has_unreadable = writer.tokens.any(token => terms.is_unreadable(token))
+    for zoom in 0..=22 {
+      is_counted = match term.value_if_any(zoom) {
+        some(known) => not setting.allows(known)
+        none => has_unreadable or not lacks_one
+      }
+
+      expect (style, warnings.tally(sheet, one, zoom)[0].count) == (style, Int(is_counted))
+    }
   }
 }
 

@@ -44,6 +44,7 @@ table Source | text: Str {
   fading     | "if(zoom < number(span) * 7, zoom, -999999)"
   either     | "first(number(span), 6 / (number(lanes) - 1))"
   late       | "step(0: number(lanes), 15: 0)"
+  sinking    | "if(zoom < first(number(span), number(lanes)) * 6, zoom, -999999)"
 }
 
 // Each step is one piece of the stylesheet.
@@ -88,6 +89,11 @@ fn Written.value(self, thing: Thing, zoom: Int) -> Int? {
     :either if span is none and thing.lanes is some(lanes) and lanes > 1 => 6 / (lanes - 1)
     :either => span
     :late => if zoom < 15 { thing.lanes } else { 0 }
+    :sinking => if (span else thing.lanes) is some(number) and zoom < number * 6 {
+      zoom
+    } else {
+      none
+    }
   }
 
   @base + try added
@@ -96,6 +102,14 @@ fn Written.value(self, thing: Thing, zoom: Int) -> Int? {
 fn Source.has_its_attributes(self, thing: Thing) -> Bool {
   (thing.span is not none or not @text.contains("span"))
     and (thing.lanes is not none or not @text.contains("lanes"))
+}
+
+// This is for a thing that gets no value. Only `sinking` can be out of range with an attribute
+// missing.
+fn Source.warns_of(self, thing: Thing) -> Bool {
+  @has_its_attributes(thing)
+    or (thing.span is some(:garbled) and @text.contains("span"))
+    or (self is :sinking and (thing.span is some(:known(_)) or thing.lanes is not none))
 }
 
 fn Thing.layer(self) -> Str {
@@ -192,7 +206,7 @@ fn Model.warnings(self, things: [Thing], places: [Text], zoom: Int) -> List<Text
   @written.filter_map(each => {
     counted = things.filter(
       thing => each.value(thing, zoom) is none
-        and each.source.has_its_attributes(thing)
+        and each.source.warns_of(thing)
         and @entries(each.setting, thing, zoom, each.piece).last()?.3 == each.piece
     )
     first = try counted.first()

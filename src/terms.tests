@@ -130,15 +130,30 @@ fn readings(sort: Sort) -> List<(Text, Known?)> {
       ("number(level)", :number(-3.0)),
       ("number(huge)", none),
       ("number(ref)", none),
+      ("number(gone)", none),
     ]
-    :color => [("color(tint)", :color([0, 0, 128, 255])), ("color(ref)", none)]
+    :color => [
+      ("color(tint)", :color([0, 0, 128, 255])),
+      ("color(ref)", none),
+      ("color(gone)", none),
+    ]
     else => [
       ("text(level)", :text("-03")),
       ("text(half)", :text("0.5")),
       ("text(lit)", :text("true")),
+      ("text(ref)", :text("2;3")),
+      ("text(huge)", none),
       ("text(gone)", none),
     ]
   }
+}
+
+pub fn is_missing(token: Str) -> Bool { token.ends_with("(gone)") }
+
+// The token reads an attribute that's there, but can't be read that way.
+pub fn is_unreadable(token: Str) -> Bool {
+  not is_missing(token)
+    and Sort.all.any(sort => readings(sort).any(each => each.0 == token and each.1 is none))
 }
 
 fn Writer.call(edit self, name: Str, sorts: [Sort], depth: Int) -> Shape {
