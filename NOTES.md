@@ -54,9 +54,10 @@
 - In a declaration that reads no attribute, all the arguments of `first` are worked out, so
   `first(2, 1 / 0)` is a mistake.
 - `resolve` counts a feature against a declaration that has no value but would have won if it had
-  one, if the feature has every attribute that the value names. Several may count for one property.
-  Each gets one warning on standard error, in the stylesheet's order and after the features, with
-  its count and its earliest feature. The exit code stays 0, and `check` gives no warnings.
+  one, in the three cases that README.md lists. A number that's too large for a float counts as one
+  that can't be read. Several declarations may count for one property. Each gets one warning on
+  standard error, in the stylesheet's order and after the features, with its count and its earliest
+  feature. The exit code stays 0, and `check` prints no warnings there.
 - A declaration that loses to one with the same value is still overridden.
 - Lines and columns start at 1. A line of a stylesheet ends at a line feed, a carriage return, or
   the two together. A column counts characters, and a tab is one.

@@ -148,11 +148,16 @@ division by zero, gives no value, and `first` can pass over that. A final result
 property's range gives no value too.
 
 Where a declaration has no value it doesn't match, for `resolve` or for `check`, so the best
-remaining one wins. Reading an attribute adds nothing to its rank. If it would have won, and the
-feature has every attribute that it names, `resolve` counts that feature in a warning on standard
-error:
+remaining one wins. Reading an attribute adds nothing to its rank. If it would have won, `resolve`
+may count that feature in a warning on standard error:
 
     roads.style:3:3: warning: width has no value for 2 features, first B (road)
+
+A missing attribute alone gets no warning. The feature is counted if any of these holds:
+
+- It has every attribute that the value names.
+- It has one that can't be read as asked, anywhere in the value, even in a branch that isn't chosen.
+- The value can be worked out, but is outside the property's range.
 
 ### Grammar
 
@@ -190,8 +195,8 @@ has one.
   and it has a value. The one with the highest rank wins, counting inherited conditions, and the
   later one wins a tie. No other feature affects the result.
 - **Warnings.** A feature counts against a declaration exactly when the declaration has no value
-  for it but would have won, and the feature has every attribute that it names. The count and the
-  first such feature are right. Finding those names is only tested.
+  for it but would have won, and one of the three cases above holds. The count and the first such
+  feature are right. Finding which attributes a value reads, and how, is only tested.
 - **What `check` lists.** A declaration is listed as overridden exactly when it matches somewhere
   and wins nowhere. With `--unmatched`, it's listed as unmatched exactly when it matches nowhere.
   Each is listed once, in the stylesheet's order. Only `--redundant` adds other entries.

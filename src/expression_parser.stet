@@ -2,7 +2,7 @@
 import colors
 import scan { Scanner }
 import ./expressions { Expression, Form, Function, Operation, Operator, Stop, Stops }
-import ./readers { Reader }
+import ./readers { Reader, Reading }
 import ./selector_parser { parse_comparison, parse_name, parse_zoom }
 import ./source { syntax_error, value_error }
 import ./tokens { expected, name_bytes, next_offset, punctuation, word_bytes }
@@ -10,9 +10,9 @@ import ./values { Value }
 
 const max_nesting = 200
 
-// What has been seen in a value so far: the attributes that it names, and whether it has `zoom` or
+// What has been seen in a value so far: the attributes that it reads, and whether it has `zoom` or
 // a curve.
-pub data Notes { names: List<Text> = [], uses_zoom: Bool = false }
+pub data Notes { readings: List<Reading> = [], uses_zoom: Bool = false }
 
 pub fn parse_expression(edit input: Scanner) -> (Expression, Notes) {
   var notes = Notes {}
@@ -103,7 +103,9 @@ fn parse_word(edit input: Scanner, edit notes: Notes) -> Form {
       "linear" => :curve(:smooth(1.0), parse_stops(edit input, edit notes))
       "exponential" => :curve(:smooth(parse_base(edit input)), parse_stops(edit input, edit notes))
       else => if Reader.from_name(word) is some(reader) {
-        :attribute(reader, parse_attribute_name(edit input, edit notes))
+        name = parse_attribute_name(edit input)
+        notes.readings.push(Reading { reader, name })
+        :attribute(reader, name)
       } else {
         :call(function_named(word, offset), parse_arguments(edit input, edit notes))
       }
@@ -128,15 +130,13 @@ fn function_named(word: Str, offset: Size) -> Function {
   }
 }
 
-fn parse_attribute_name(edit input: Scanner, edit notes: Notes) -> Text {
+fn parse_attribute_name(edit input: Scanner) -> Text {
   offset = next_offset(edit input)
   if input.eat_keyword("zoom", name_bytes) {
     fail syntax_error(offset, "an attribute that's called zoom needs double quotes")
   }
 
-  name = parse_name(edit input, "an attribute's name")
-  notes.names.push(name)
-  name
+  parse_name(edit input, "an attribute's name")
 }
 
 fn parse_arguments(edit input: Scanner, edit notes: Notes) -> List<Expression> {

@@ -92,10 +92,10 @@ fn parse_declaration(edit input: Scanner, rule: OpenRule) -> Declaration {
   if input.skip_to_token() != '}' { punctuation(edit input, ";") }
 
   expression.check_type(property.domain.value_type, property.word)
-  definition: Definition = if notes.names.is_empty() {
+  definition: Definition = if notes.readings.is_empty() {
     :fixed(tabulate(expression, property, rule.zooms))
   } else {
-    :formula(Formula(expression, notes.names, notes.uses_zoom))
+    :formula(Formula(expression, notes.readings, notes.uses_zoom))
   }
 
   Declaration { offset, rule: rule.index, property, definition }

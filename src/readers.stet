@@ -11,6 +11,9 @@ pub table Reader | value_type: Type {
   color          | :color
 }
 
+// A place in a value that reads an attribute.
+pub data Reading { reader: Reader, name: Text }
+
 // Returns none if the attribute can't be read this way.
 pub fn Reader.read(self, attribute: Attribute) -> Value? {
   claim if result is some(value) { value.type_of() == @value_type }

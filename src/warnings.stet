@@ -1,11 +1,11 @@
 // Counts the features whose attributes cost a declaration a win.
 import ./cascade { Outcome, is_outcome, is_unbeaten }
 import ./features { Feature }
+import ./formulas { has_bad_data }
 import ./stylesheet { Declaration, Stylesheet, is_defined }
 import ./zooms { Zoom }
 
-// The declaration has no value but would have won with one, and no attribute that it names is
-// missing.
+// The declaration has no value but would have won with one, and the feature's data is to blame.
 pub spec fn counts_against(
   sheet: Stylesheet,
   declaration: Declaration,
@@ -15,7 +15,7 @@ pub spec fn counts_against(
   not is_defined(declaration, feature, zoom)
     and is_unbeaten(sheet, declaration, feature, zoom)
     and declaration.definition is :formula(formula)
-    and every name in formula.names { feature.attributes.has(name) }
+    and has_bad_data(formula, declaration.property.domain, feature, zoom)
 }
 
 // How many features count against a declaration, and the index of the earliest.
@@ -89,6 +89,5 @@ fn is_counted(
     return false
   }
 
-  declaration.definition is :formula(formula)
-    and formula.names.all(name => feature.attributes.has(name))
+  declaration.definition is :formula(formula) and formula.blames_data(feature, zoom)
 }

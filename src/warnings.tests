@@ -28,9 +28,26 @@ test "one that has no value doesn't hide another" {
   expect counts(`* { width: number(lanes); width: number(lanes) - 3 }`) == [2, 3]
 }
 
-test "the feature needs every attribute that's named, even one that isn't used" {
-  expect counts(`* { width: if(true, number(lanes), number(name)) }`) == [1]
-  expect counts(`* { width: first(number(lanes), number(gone)) }`) == [0]
+test "an attribute that can't be read counts anywhere in the value, whatever else is missing" {
+  expect counts(`* { width: if(true, number(gone), number(name)) }`) == [2]
+  expect counts(`* { width: number(gone) + number(lanes) }`) == [1]
+  expect counts(`* { label: join(text(gone), text(lanes)) }`) == [0]
+  expect counts(`* { label: join(text(gone), text(lanes), number(lanes)) }`) == [1]
+}
+
+test "a result that's out of range counts, whatever is missing" {
+  expect counts(`* { width: if(true, number(lanes), number(name)) }`) == [2]
+  expect counts(`* { width: first(number(lanes), number(gone)) }`) == [2]
+  expect counts(`* { width: first(number(gone), -1) }`) == [4]
+}
+
+test "any other value error counts only if no attribute is missing" {
+  expect counts(`[name] { width: number(lanes) / 0 }`) == [2]
+  expect counts(`[name] { width: first(number(lanes) / 0, number(gone)) }`) == [0]
+}
+
+test "an attribute that can't be read doesn't count if there's a value anyway" {
+  expect counts(`* { width: first(number(name), number(gone), 1) }`) == [0]
 }
 
 test "only the zoom that's asked for counts" {
