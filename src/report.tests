@@ -202,13 +202,29 @@ fn Model.drawn(self, things: [Thing]) -> Text {
   text
 }
 
+fn Model.counts(self, own: Written, thing: Thing, zoom: Int) -> Bool {
+  own.value(thing, zoom) is none
+    and own.source.warns_of(thing)
+    and @entries(own.setting, thing, zoom, own.piece).last()?.3 == own.piece
+}
+
+// Returns the line that ends the declaration's entry, which is empty if no thing counts against it.
+fn Model.caution(self, own: Written, things: [Thing]) -> Text {
+  for thing in things {
+    for zoom in 0..=22 {
+      if @counts(own, thing, zoom) {
+        scene = "{thing.name()} at zoom {zoom}"
+        return "  check the data first: it would win for {scene}, but has no value there\n"
+      }
+    }
+  }
+
+  ""
+}
+
 fn Model.warnings(self, things: [Thing], places: [Text], zoom: Int) -> List<Text> {
   @written.filter_map(each => {
-    counted = things.filter(
-      thing => each.value(thing, zoom) is none
-        and each.source.warns_of(thing)
-        and @entries(each.setting, thing, zoom, each.piece).last()?.3 == each.piece
-    )
+    counted = things.filter(thing => @counts(each, thing, zoom))
     first = try counted.first()
     count = if counted.size == 1 { "1 feature" } else { "{counted.size} features" }
     "s:{places[each.piece]}: warning: {each.setting.name} has no value for {count}, first {first.name()}"
@@ -314,16 +330,19 @@ fn Model.report(
       some(:wins) => if redundant.has(each.piece)
           and @repeat(each, things, places) is some(example) {
         text.add("s:{place}: redundant: {word} only repeats the value it beats\n  {example}\n")
+        text.add(@caution(each, things))
       }
       none => {
         unmatched += 1
         if lists_unmatched {
           text.add("s:{place}: unmatched: {word} matches no feature at any zoom\n")
+          text.add(@caution(each, things))
         }
       }
       some(:loses(example)) => {
         overridden += 1
         text.add("s:{place}: overridden: {word} loses everywhere it matches\n  {example}\n")
+        text.add(@caution(each, things))
       }
     }
   }
@@ -401,6 +420,33 @@ test "check agrees with the model" (steps: List<Step>, things: List<Thing>, seed
     expect found.entries.join("") + found.summary
       == model.report(things, layout.places, lists_unmatched)
   }
+}
+
+// The things differ only in what no selector looks at.
+test "an entry says to check the data exactly when resolve warns about it at some zoom" (
+  rules: [(Pick, Source); 4],
+  like: Thing,
+  spans: [Span?; 5],
+  seed: u64,
+) {
+  model = build(
+    rules.flat_map(((pick, source)) => [Step.open(pick, none), :set_from(:width, source), :close]),
+    spread: 0,
+  )
+  things = List.filled_by(spans.size, index => Thing { ..like, id: u8(index), span: spans[index] })
+  layout = model.laid_out(seed)
+  file = SourceFile { name: "s", text: layout.text }
+  (sheet, all_features) = (parser.parse(layout.text), read_things(things))
+  var warned = List<Text>()
+  for zoom in 0..=22 { warned += warning_lines(file, sheet, all_features, zoom) }
+
+  found = findings(file, sheet, all_features, true, true)
+  for entry in found.entries {
+    expect entry.contains("check the data first")
+      == warned.any(line => line.cut(' ').0 == entry.cut(' ').0)
+  }
+
+  expect found.entries.join("") + found.summary == model.report(things, layout.places, true, true)
 }
 
 test "deleting what's at the reported places changes nothing, and leaves nothing to report" (
