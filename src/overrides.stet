@@ -1,7 +1,7 @@
 // Finds the declarations that never win for a list of features.
 import ./cascade { Winner, is_drawn_as, matches, wins }
 import ./features { Feature }
-import ./profiles { Profile, describes, profile_of }
+import ./profiles { Groups, Profile, are_groups, describes }
 import ./selectors { Rank, too_many_conditions }
 import ./stylesheet { Declaration, Stylesheet, holds }
 import ./zooms { Zoom, max_zoom }
@@ -60,7 +60,8 @@ spec fn only_rise(before: [Verdict], after: [Verdict]) -> Bool {
 }
 
 // Returns a verdict for each declaration.
-pub fn judge(sheet: Stylesheet, features: [Feature]) -> List<Verdict> {
+pub fn judge(sheet: Stylesheet, features: [Feature], groups: Groups) -> List<Verdict> {
+  proved require are_groups(groups, sheet, features)
   claim result.size == sheet.declarations.size
   claim every index, declaration in sheet.declarations {
     (result[index] is :overridden(_))
@@ -77,29 +78,21 @@ pub fn judge(sheet: Stylesheet, features: [Feature]) -> List<Verdict> {
   claim terminates
 
   var verdicts = List.filled(sheet.declarations.size, Verdict.unmatched)
-  formulas = sheet.formulas()
-  var first_with = Map<Profile, Size>()
-  for index in 0..features.size {
-    invariant every done in 0..index {
-      every zoom in 0..=max_zoom { covers(verdicts, sheet, features[done], zoom) }
-    }
-
-    invariant every seen, first in first_with {
-      first < index and describes(seen, sheet, features[first])
-    }
-
-    // Most features of a real map look just like an earlier one, and so have nothing to add.
-    profile = profile_of(sheet, formulas, features[index])
-    if first_with.get(profile) is some(first) {
-      prove every zoom in 0..=max_zoom { covers(verdicts, sheet, features[index], zoom) } by {
-        covers_lookalike(verdicts, sheet, profile, features[first], features[index], zoom)
+  for profile, group in groups {
+    invariant are_justified(verdicts, sheet, features)
+    invariant every seen, members in groups {
+      _rest.has(seen) or every index in members {
+        every zoom in 0..=max_zoom { covers(verdicts, sheet, features[index], zoom) }
       }
-
-      continue
     }
 
-    first_with[profile] = index
-    observe_feature(edit verdicts, sheet, features, index)
+    // The rest of the group look just like its first feature, and so have nothing to add.
+    observe_feature(edit verdicts, sheet, features, group[0])
+    prove every index in group {
+      every zoom in 0..=max_zoom { covers(verdicts, sheet, features[index], zoom) }
+    } by {
+      covers_lookalike(verdicts, sheet, profile, features[group[0]], features[index], zoom)
+    }
   }
 
   verdicts
@@ -178,7 +171,7 @@ pub proof fn deleting_changes_nothing(
   zoom: Zoom,
 ) {
   require index < features.size
-  claim if judge(sheet, features) returns verdicts
+  claim if judge(sheet, features, profiles.lookalikes(sheet, features)) returns verdicts
       and is_pruned(pruned, sheet, verdicts)
       and cascade.resolve(sheet, features[index], zoom) returns before
       and cascade.resolve(pruned, features[index], zoom) returns after {

@@ -6,8 +6,12 @@ const roads = `
    {"id": "B2", "layer": "road", "attributes": {"kind": "lane"}}]
   `
 
+fn judged(sheet: Stylesheet, features: [Feature]) -> List<Verdict> {
+  judge(sheet, features, profiles.lookalikes(sheet, features))
+}
+
 fn verdicts(style: Str, features: Str = roads) -> Text {
-  judge(parser.parse(style), parse(features))
+  judged(parser.parse(style), parse(features))
     .map(verdict => match verdict {
       :unmatched => "unmatched"
       :overridden(_) => "overridden"
@@ -42,7 +46,7 @@ test "a declaration that matches nothing isn't overridden" {
 
 test "the example is the first place where the declaration loses" {
   sheet = parser.parse(`[kind = "lane"][zoom > 6] { width: 1 } #road { width: 2 }`)
-  expect judge(sheet, parse(roads))[0] == :overridden(Loss {
+  expect judged(sheet, parse(roads))[0] == :overridden(Loss {
     scene: Scene { feature: 1, zoom: 7 },
     rank: Rank { layers: 0, attributes: 1, zooms: 1 },
     winner: Winner { declaration: 1, rank: Rank { layers: 1, attributes: 0, zooms: 0 } },

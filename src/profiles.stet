@@ -57,7 +57,7 @@ pub spec fn describes(profile: Profile, sheet: Stylesheet, feature: Feature) -> 
     }
 }
 
-pub fn profile_of(sheet: Stylesheet, formulas: [Size], feature: Feature) -> Profile {
+fn profile_of(sheet: Stylesheet, formulas: [Size], feature: Feature) -> Profile {
   proved require are_formulas(formulas, sheet)
   claim describes(result, sheet, feature)
 
@@ -123,13 +123,19 @@ pub spec fn is_group(
   }
 }
 
-// Returns the indexes of the features that have each profile. The groups are in the order of their
-// first features, and each is in the order of the file.
-pub fn lookalikes(sheet: Stylesheet, features: [Feature]) -> Map<Profile, List<Size>> {
-  claim every profile, group in result { is_group(profile, group, sheet, features) }
-  claim every index in 0..features.size {
-    any _, group in result { group.has(index) }
-  }
+// The indexes of the features that have each profile.
+pub type Groups = Map<Profile, List<Size>>
+
+pub spec fn are_groups(groups: Groups, sheet: Stylesheet, features: [Feature]) -> Bool {
+  every profile, group in groups { is_group(profile, group, sheet, features) }
+    and every index in 0..features.size {
+      any _, group in groups { group.has(index) }
+    }
+}
+
+// The groups are in the order of their first features, and each is in the order of the file.
+pub fn lookalikes(sheet: Stylesheet, features: [Feature]) -> Groups {
+  claim are_groups(result, sheet, features)
 
   formulas = sheet.formulas()
   var groups = Map<Profile, List<Size>>()

@@ -5,7 +5,7 @@ import ./cascade { are_standings, beats, is_drawn_as, matches, wins }
 import ./contests { Contest, Entrant, is_unchanged, is_well_formed }
 import ./features { Feature }
 import ./overrides { Scene, Verdict, ever_wins }
-import ./profiles { Profile, is_group }
+import ./profiles { Groups, Profile, are_groups, is_group }
 import ./properties { Property }
 import ./selectors { too_many_conditions }
 import ./stylesheet { Declaration, Stylesheet, holds }
@@ -112,7 +112,13 @@ pub spec fn mark_the_winners(verdicts: [Verdict], sheet: Stylesheet, features: [
 
 // Returns an example for each declaration to list as redundant, and none for the others. They have
 // to be safe to delete along with those that never win, so a redundant one may be left out.
-pub fn find(sheet: Stylesheet, features: [Feature], verdicts: [Verdict]) -> List<Repeat?> {
+pub fn find(
+  sheet: Stylesheet,
+  features: [Feature],
+  groups: Groups,
+  verdicts: [Verdict],
+) -> List<Repeat?> {
+  proved require are_groups(groups, sheet, features)
   proved require mark_the_winners(verdicts, sheet, features)
   claim result.size == sheet.declarations.size
   claim every index, declaration in sheet.declarations {
@@ -126,7 +132,7 @@ pub fn find(sheet: Stylesheet, features: [Feature], verdicts: [Verdict]) -> List
   claim never panics except [too_many_conditions, "deep recursion"]
   claim terminates
 
-  survey = take_survey(sheet, features, verdicts)
+  survey = take_survey(sheet, features, groups, verdicts)
   candidates = survey.evidence.map(found => found is :repeats(_))
   all_contests = survey.contests.keys()
   deleted = contests.choose_deletions(all_contests, candidates)
@@ -156,7 +162,13 @@ pub fn find(sheet: Stylesheet, features: [Feature], verdicts: [Verdict]) -> List
   listed
 }
 
-fn take_survey(sheet: Stylesheet, features: [Feature], verdicts: [Verdict]) -> Survey {
+fn take_survey(
+  sheet: Stylesheet,
+  features: [Feature],
+  groups: Groups,
+  verdicts: [Verdict],
+) -> Survey {
+  proved require are_groups(groups, sheet, features)
   proved require mark_the_winners(verdicts, sheet, features)
   claim is_sound(result, sheet, features)
   claim every feature in features {
@@ -164,7 +176,6 @@ fn take_survey(sheet: Stylesheet, features: [Feature], verdicts: [Verdict]) -> S
   }
 
   var survey = Survey { evidence: List.filled(verdicts.size, Evidence.no_win), contests: Set() }
-  groups = profiles.lookalikes(sheet, features)
   for profile, group in groups {
     invariant is_sound(survey, sheet, features)
     invariant every seen, members in groups {

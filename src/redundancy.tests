@@ -10,7 +10,8 @@ const roads = `
 
 fn repeats_in(style: Str) -> List<Repeat?> {
   (sheet, all_roads) = (parser.parse(style), parse(roads))
-  find(sheet, all_roads, overrides.judge(sheet, all_roads))
+  groups = profiles.lookalikes(sheet, all_roads)
+  find(sheet, all_roads, groups, overrides.judge(sheet, all_roads, groups))
 }
 
 // Returns the indexes of the declarations that are found.

@@ -2,6 +2,7 @@
 import ./cascade
 import ./features { Feature }
 import ./overrides { Loss, Scene, Verdict, ever_matches, ever_wins }
+import ./profiles
 import ./properties { Property }
 import ./redundancy { Repeat, is_redundant, keeps_every_value }
 import ./selectors { too_many_conditions }
@@ -147,9 +148,10 @@ pub fn findings(
   claim never panics except [too_many_conditions, "deep recursion"]
   claim terminates
 
-  verdicts = overrides.judge(sheet, features)
+  groups = profiles.lookalikes(sheet, features)
+  verdicts = overrides.judge(sheet, features, groups)
   repeats = if lists_redundant {
-    redundancy.find(sheet, features, verdicts)
+    redundancy.find(sheet, features, groups, verdicts)
   } else {
     List.filled<Repeat?>(verdicts.size, none)
   }
