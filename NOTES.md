@@ -26,6 +26,8 @@
 7. **A feature's properties depend on no other feature,** however alike they are.
 8. **A declaration is never called redundant if, anywhere it wins, the runner-up's value differs,**
    or there's no runner-up. Values are compared as `resolve` prints them.
+9. **An entry of `check` ends with "check the data first" exactly when `resolve` warns** about that
+   declaration at some zoom.
 
 ## Other rules
 - `resolve` prints features in the file's order, and properties in one fixed order, whatever the

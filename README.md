@@ -41,6 +41,14 @@ redundant declaration is left out if it can't go along with the others. In `widt
 first is listed as overridden, and the second has to stay. If you delete only some of what
 `--redundant` lists, one that you kept may take a redundant one's place, with a different value.
 
+Bad data can make a good declaration look useless. So an entry of any kind ends with one more line if
+`resolve` would [warn](#values-from-attributes) about that declaration at some zoom. It names the
+earliest feature that's counted at any zoom, and that feature's lowest such zoom.
+
+    roads.style:1:9: overridden: width loses everywhere it matches
+      for A (road) at zoom 0, the one at 2:15 has rank 1,1,0 against 1,0,0
+      check the data first: it would win for B (road) at zoom 0, but has no value there
+
 The exit code is 0 for success, 1 if `check` listed something, 2 for a mistake in a file or on the
 command line, and 3 if the report couldn't be written. A closed pipe, as with `| head`, gives 141.
 A warning about bad data doesn't change it.
@@ -200,6 +208,9 @@ has one.
 - **What `check` lists.** A declaration is listed as overridden exactly when it matches somewhere
   and wins nowhere. With `--unmatched`, it's listed as unmatched exactly when it matches nowhere.
   Each is listed once, in the stylesheet's order. Only `--redundant` adds other entries.
+- **Bad data behind an entry.** For each entry, `check` finds a feature exactly when one counts in a
+  warning about that declaration at some zoom. It finds the earliest, at its lowest such zoom. That
+  this becomes the entry's last line is only tested.
 - **Redundant declarations.** One that's listed as redundant wins somewhere, and wherever it wins,
   the runner-up's value is printed the same. That none is missed, or left out when it could be
   deleted with the others, is only tested.
@@ -234,9 +245,9 @@ proved that none gets past that check. The ranges themselves are only tested.
 - **Reading both files,** and that no input crashes that. So it's tested that the text becomes the
   right lines, rules, nesting, attributes, numbers and expressions, and that deleting a declaration
   from the text does what taking it out of the loaded stylesheet does.
-- **The rest of what's printed:** the lines of `resolve` and its warnings, and the examples and the
-  summary of `check`. All of it is compared with a separate slow model, on drawn stylesheets with
-  drawn spacing and comments.
+- **The rest of what's printed:** the lines of `resolve` and its warnings, and the indented lines
+  and the summary of `check`. All of it is compared with a separate slow model, on drawn stylesheets
+  with drawn spacing and comments.
 - **Reading an attribute** as text, a number or a color, on examples.
 - **The values of expressions, and each property's range.** Drawn expressions are compared with a
   separate model at every zoom, including where they have no value. It blends by the same formula as

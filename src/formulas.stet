@@ -34,19 +34,19 @@ fn Formula.work_out(self, feature: Feature, zoom: Zoom) -> Value? {
   @expression.evaluate(if @uses_zoom { zoom } else { 0 }, feature) catch _ { return none }
 }
 
-// There's no value, and a missing attribute can't be all that's wrong: none is missing, or one
-// can't be read as asked, or the result is out of range.
-pub spec fn has_bad_data(formula: Formula, domain: Domain, feature: Feature, zoom: Zoom) -> Bool {
-  formula.value(domain, feature, zoom) is none
-    and (every reading in formula.readings { feature.attributes.has(reading.name) }
-      or any reading in formula.readings {
-        feature.attributes.get(reading.name) is some(found) and reading.reader.read(found) is none
-      }
-      or (formula.work_out(feature, zoom) is some(value) and not domain.accepts(value)))
+// If the feature gets no value, a missing attribute can't be all that's wrong: none is missing, or
+// one can't be read as asked, or there's a result, which must then be out of range.
+pub spec fn is_to_blame(formula: Formula, feature: Feature, zoom: Zoom) -> Bool {
+  every reading in formula.readings { feature.attributes.has(reading.name) }
+    or any reading in formula.readings {
+      feature.attributes.get(reading.name) is some(found) and reading.reader.read(found) is none
+    }
+    or formula.work_out(feature, zoom) is not none
 }
 
-// Returns whether the feature's data is to blame, if it gets no value at this zoom.
 pub fn Formula.blames_data(self, feature: Feature, zoom: Zoom) -> Bool {
+  claim result == is_to_blame(self, feature, zoom)
+
   @readings.all(reading => feature.attributes.has(reading.name))
     or @readings.any(reading => is_unreadable(reading, feature))
     or @work_out(feature, zoom) is not none
@@ -68,4 +68,24 @@ pub fn Formula.zooms_with_value(self, domain: Domain, feature: Feature) -> ZoomS
   }
 
   zooms
+}
+
+// Returns the lowest of these zooms at which the feature's data is to blame.
+pub fn Formula.first_blamed(self, feature: Feature, zooms: [Bool]) -> Zoom? {
+  proved require zooms.size == max_zoom + 1
+  claim if result is some(first) { zooms[first] and is_to_blame(self, feature, first) }
+  claim every zoom in 0..=max_zoom {
+    if zooms[zoom] and is_to_blame(self, feature, zoom) { result is some(first) and first <= zoom }
+  }
+
+  lowest = try zooms.find(true)
+  if @blames_data(feature, lowest) { return lowest }
+  if not @uses_zoom { return none }
+
+  // The attributes are the same at every zoom, so only the result is left to look at.
+  for zoom in lowest + 1..max_zoom + 1 {
+    if zooms[zoom] and @work_out(feature, zoom) is not none { return zoom }
+  }
+
+  none
 }

@@ -1,5 +1,5 @@
 // Tells when two features look the same to a stylesheet, so that only one has to be checked.
-import ./cascade { are_standings, beats, matches, rule_rank, wins }
+import ./cascade { are_standings, beats, is_unbeaten, matches, rule_rank, wins }
 import ./features { Feature }
 import ./formulas { ZoomSet }
 import ./properties { Property }
@@ -167,6 +167,24 @@ pub proof fn same_profile_same_rank(
   if rule.parent is some(parent) { same_profile_same_rank(sheet, profile, a, b, parent, zoom) }
 }
 
+// A profile shows every value that's lacking in a rule that matches.
+pub proof fn lacking_value_is_seen(
+  sheet: Stylesheet,
+  profile: Profile,
+  feature: Feature,
+  index: Size,
+  zoom: Zoom,
+) {
+  require describes(profile, sheet, feature) and index < sheet.declarations.size
+
+  spec declaration = sheet.declarations[index]
+  claim rule_rank(sheet.rules, declaration.rule, feature, zoom) is none
+    or is_defined(declaration, feature, zoom)
+    or any entry in profile.formulas { entry.0 == index and not entry.1[zoom] }
+
+  same_profile_same_rank(sheet, profile, feature, feature, declaration.rule, zoom)
+}
+
 proof fn same_profile_same_match(
   sheet: Stylesheet,
   profile: Profile,
@@ -197,6 +215,7 @@ pub proof fn same_profile_same_fate(
   spec declaration = sheet.declarations[index]
   claim matches(sheet, declaration, a, zoom) == matches(sheet, declaration, b, zoom)
   claim wins(sheet, declaration, a, zoom) == wins(sheet, declaration, b, zoom)
+  claim is_unbeaten(sheet, declaration, a, zoom) == is_unbeaten(sheet, declaration, b, zoom)
 
   same_profile_same_rank(sheet, profile, a, b, declaration.rule, zoom)
   prove every position, other in sheet.declarations {

@@ -9,7 +9,7 @@ import ./selectors { too_many_conditions }
 import ./source { Place, SourceFile, column_at, line_at }
 import ./stylesheet { Declaration, Stylesheet, holds, points_into }
 import ./values { quoted }
-import ./warnings
+import ./warnings { is_earliest }
 import ./zooms { Zoom }
 
 // Returns a line that names the feature, and an indented one for each property that's set.
@@ -55,8 +55,14 @@ fn warning(file_name: Str, place: Place, property: Property, count: Size, first:
 }
 
 // Each entry is the lines about one declaration. `repeats` has an item for each declaration, which
-// is none unless it's listed as redundant.
-pub data Findings { entries: List<Text>, repeats: List<Repeat?>, summary: Text }
+// is none unless it's listed as redundant. So does `bad_data`, with the scene that its entry ends
+// with.
+pub data Findings {
+  entries: List<Text>,
+  repeats: List<Repeat?>,
+  bad_data: List<Scene?>,
+  summary: Text,
+}
 
 // It's listed as overridden or unmatched, which a declaration that wins anywhere never is.
 spec fn is_listed(
@@ -144,6 +150,13 @@ pub fn findings(
     }
   }
 
+  claim result.bad_data.size == sheet.declarations.size
+  claim every index, declaration in sheet.declarations {
+    if has_entry(sheet, declaration, features, lists_unmatched, result.repeats) {
+      is_earliest(result.bad_data[index], sheet, declaration, features)
+    }
+  }
+
   claim keeps_every_value(sheet, features, result.repeats)
   claim never panics except [too_many_conditions, "deep recursion"]
   claim terminates
@@ -156,6 +169,17 @@ pub fn findings(
     List.filled<Repeat?>(verdicts.size, none)
   }
 
+  listed = List.filled_by(verdicts.size, index => match verdicts[index] {
+    :overridden(_) => true
+    :unmatched => lists_unmatched
+    :needed(_) => repeats[index] is not none
+  })
+
+  prove every index, declaration in sheet.declarations {
+    listed[index] == has_entry(sheet, declaration, features, lists_unmatched, repeats)
+  }
+
+  bad_data = warnings.find_earliest(sheet, features, groups, listed)
   places = source.places(file.text, sheet.declarations.map(declaration => declaration.offset))
   var entries = List<Text>()
   for index, declaration in sheet.declarations {
@@ -169,27 +193,34 @@ pub fn findings(
       features,
     )
 
-    prove is_listed(sheet, declaration, features, lists_unmatched)
-      == (verdicts[index] is :overridden(_) or (lists_unmatched and verdicts[index] is :unmatched))
-    prove has_entry(sheet, declaration, features, lists_unmatched, repeats)
-      == (is_listed(sheet, declaration, features, lists_unmatched) or repeats[index] is not none)
-    match verdicts[index] {
+    if not listed[index] { continue }
+    lines = match verdicts[index] {
       :overridden(loss) => {
         reason = example(loss, features, places[loss.winner.declaration].show())
-        entries.push(overridden_entry(file.name, places[index], declaration.property, reason))
+        overridden_entry(file.name, places[index], declaration.property, reason)
       }
-      :unmatched if lists_unmatched =>
-        entries.push(unmatched_entry(file.name, places[index], declaration.property))
-      :needed(_) if repeats[index] is some(repeat) => {
+      :unmatched => unmatched_entry(file.name, places[index], declaration.property)
+      :needed(_) => {
+        repeat = repeats[index] else panic("one that wins is listed only if it's redundant")
         reason = repeat_example(repeat, features, places[repeat.runner_up].show())
-        entries.push(redundant_entry(file.name, places[index], declaration.property, reason))
+        redundant_entry(file.name, places[index], declaration.property, reason)
       }
-      :unmatched | :needed(_) => {}
     }
+
+    spec start = heading(
+      file,
+      declaration,
+      ever_matches(sheet, declaration, features),
+      ever_wins(sheet, declaration, features),
+    )
+    prove start.is_prefix_of(lines)
+    entry = lines + caution(bad_data[index], features)
+    prove start.is_prefix_of(entry)
+    entries.push(entry)
   }
 
   redundant: Size? = if lists_redundant { repeats.count(each => each is not none) } else { none }
-  Findings { entries, repeats, summary: summary(verdicts, redundant) }
+  Findings { entries, repeats, bad_data, summary: summary(verdicts, redundant) }
 }
 
 // The harm that the list must never do: whichever of its declarations the user deletes, every
@@ -273,6 +304,12 @@ fn example(loss: Loss, features: [Feature], winner_place: Str) -> Text {
 
 fn repeat_example(repeat: Repeat, features: [Feature], runner_up_place: Str) -> Text {
   "for {show_scene(repeat.scene, features)}, the one at {runner_up_place} also gives {repeat.value}"
+}
+
+// Returns the line that ends an entry if `resolve` would warn about its declaration.
+inline fn caution(bad_data: Scene?, features: [Feature]) -> Text {
+  scene = bad_data else return ""
+  "  check the data first: it would win for {show_scene(scene, features)}, but has no value there\n"
 }
 
 inline fn show_scene(scene: Scene, features: [Feature]) -> Text {
