@@ -727,3 +727,47 @@ test "so does an entry of any other kind" with scenarios {
     stdout,
   })
 }
+
+test "a label goes by a number's exact digits" with scenarios {
+  style = `
+    #cell { label: text(x) }
+
+    `
+  features = `
+    [
+    {"id": "A", "layer": "cell", "attributes": {"x": 9007199254740993}},
+    {"id": "B", "layer": "cell", "attributes": {"x": 9007199254740992}},
+    {"id": "C", "layer": "cell", "attributes": {"x": 47.37689}},
+    {"id": "D", "layer": "cell", "attributes": {"x": -0.5005}},
+    {"id": "E", "layer": "cell", "attributes": {"x": -0.0004}},
+    {"id": "F", "layer": "cell", "attributes": {"x": 99999999999999999.9995}},
+    {"id": "G", "layer": "cell", "attributes": {"x": 1.50e3}},
+    {"id": "H", "layer": "cell", "attributes": {"x": 1e-400}},
+    {"id": "I", "layer": "cell", "attributes": {"x": 1e400}}
+    ]
+
+    `
+  stdout = `
+    A (cell)
+      label: "9007199254740993"
+    B (cell)
+      label: "9007199254740992"
+    C (cell)
+      label: "47.377"
+    D (cell)
+      label: "-0.501"
+    E (cell)
+      label: "0"
+    F (cell)
+      label: "100000000000000000"
+    G (cell)
+      label: "1500"
+    H (cell)
+      label: "0"
+    I (cell)
+
+    `
+  stderr = "a.style:1:9: warning: label has no value for 1 feature, first I (cell)\n"
+
+  expect_run("resolve a.style f.json --zoom 5", style, features, CommandResult { stdout, stderr })
+}
