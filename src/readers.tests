@@ -58,3 +58,36 @@ test "a color is written just as in a stylesheet" {
 
   expect reading(:color, each("255", "true")) is none
 }
+
+// These make halves, long carries and trailing zeros likely.
+table Digit | value: Int {
+  zero      | 0
+  one       | 1
+  four      | 4
+  five      | 5
+  nine      | 9
+}
+
+// That's more digits than a float has, and few enough for an i128 to hold the thousandths.
+type Digits = List<Digit> where it.size <= 26
+
+test "a number's text is its exact value, to the nearest thousandth" (
+  digits: Digits,
+  is_negative: Bool,
+) {
+  var units: i128 = 0
+  for digit in digits { units = units * 10 + digit.value }
+
+  sign = if is_negative { "-" } else { "" }
+  for exponent in -30..=8 {
+    var ten_thousandths = units
+    for _ in 0..exponent + 4 { ten_thousandths *= 10 }
+    for _ in exponent + 4..0 { ten_thousandths /= 10 }
+
+    thousandths = (ten_thousandths + 5) / 10
+    var expected = "{sign}{thousandths / 1000}.{Int(thousandths % 1000).zero_pad(3)}"
+    while expected.ends_with("0") { _ = expected.pop() }
+    expect reading(:text, "{sign}{units}e{exponent}")
+      == "\"{if thousandths == 0 { "0" } else { expected.trim_suffix(".") }}\""
+  }
+}
