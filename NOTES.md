@@ -40,8 +40,7 @@
   them in the stylesheet's order, and lists each that can be deleted along with the overridden ones
   and those listed so far, until no more can be. The summary counts those that it lists.
 - `label` takes any text, and is printed like `icon`, just before `label-color`.
-- `text(NAME)` gives a string as it is, and a number or a boolean as a property prints it. So a
-  number is rounded to three places, and one above 2^53 may lose its last digits.
+- `text(NAME)` writes a number with no exponent, no trailing zero after the point and no `-0`.
 - `number(NAME)` reads a number, or a string of digits with perhaps a leading `-` and a `.` between
   digits. `color(NAME)` reads a string that's exactly a color as a stylesheet writes one, so not
   `f80` or `rgb(0 0 0)`.

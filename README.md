@@ -120,7 +120,7 @@ A value can use `zoom`, arithmetic, comparisons of numbers, and these functions.
 | `min(a, b)`, `max(a, b)`, `pow(a, b)`, `round(a)` | the usual, with halves rounded away from 0 |
 | `join(a, …)` | one or more texts or numbers, run together as text |
 | `first(a, b, …)` | the first that has a value, of two or more of one type |
-| `text(name)` | a string attribute as it is, or a number or boolean as a property prints it |
+| `text(name)` | a string attribute as it is, `true` or `false`, or a number by its exact digits, rounded to three places with halves away from 0 |
 | `number(name)` | a number attribute, or a string of digits such as `"2"`, `"03"` or `"-1.5"` |
 | `color(name)` | a string attribute that's exactly a color as a stylesheet writes one |
 
@@ -248,7 +248,8 @@ proved that none gets past that check. The ranges themselves are only tested.
 - **The rest of what's printed:** the lines of `resolve` and its warnings, and the indented lines
   and the summary of `check`. All of it is compared with a separate slow model, on drawn stylesheets
   with drawn spacing and comments.
-- **Reading an attribute** as text, a number or a color, on examples.
+- **Reading an attribute** as text, a number or a color, on examples. The text of drawn numbers is
+  compared with exact arithmetic.
 - **The values of expressions, and each property's range.** Drawn expressions are compared with a
   separate model at every zoom, including where they have no value. It blends by the same formula as
   the program, so curves are also compared with exact fractions and with their closed form.

@@ -33,15 +33,44 @@ pub fn Number.float(self) -> F64? {
   // Most are short whole numbers, which a float holds exactly.
   if @digits.size <= @exponent <= 15 {
     var whole = 0.0
-    for place in 0..@exponent {
-      whole = whole * 10.0 + F64(Int(@digits.get(place) else '0') - '0')
-    }
+    for place in 0..@exponent { whole = whole * 10.0 + F64(@digit(place)) }
 
     return F64(@sign) * whole
   }
 
   "{if @sign < 0 { "-" } else { "" }}0.{@digits}e{@exponent}".to_float()
 }
+
+// The largest float is about 0.18 × 10^309.
+const max_float_exponent = 309
+
+// Writes the number out, rounded to three places with halves away from 0. Returns none if it's too
+// large for a float.
+pub fn Number.rounded_text(self) -> Text? {
+  if @exponent > max_float_exponent or (@exponent == max_float_exponent and @float() is none) {
+    return none
+  }
+
+  if @exponent < -3 { return "0" }
+
+  // Rounding up turns the last nines into zeros. `last` is the index of the last digit that won't
+  // be 0, and is -1 if the carry makes a new one.
+  kept = @digits.bytes.first_items(@exponent + 3)
+  rounds_up = @digit(kept.size) >= 5
+  last = kept.find_last_where(digit => digit != if rounds_up { '9' } else { '0' }) else -1
+  if last < 0 and not rounds_up { return "0" }
+
+  var text: Text = if @sign < 0 { "-" } else { "" }
+  for index in min(min(last, 0), @exponent - 1)..max(last + 1, @exponent) {
+    if index == @exponent { text.push('.') }
+    text.add_int(if index > last { 0 } else { @digit(index) + Int(rounds_up and index == last) })
+  }
+
+  text
+}
+
+// There are zeros before and after the digits that are stored.
+fn Number.digit(self, index: Int) -> Int { Int(@digits.get(index) else '0') - '0' }
 
 // The digit that's worth 10^place, when the number is written out in full.
 spec fn digit_at(number: Number, place: Int) -> Int {

@@ -20,7 +20,7 @@ pub fn Reader.read(self, attribute: Attribute) -> Value? {
 
   match (self, attribute) {
     (:text, :text(text)) => :text(text)
-    (:text, :number(number)) => :text(Value.number(try number.float()).show())
+    (:text, :number(number)) => :text(try number.rounded_text())
     (:text, :boolean(truth)) => :text(Value.boolean(truth).show())
     (:number, :number(number)) => :number(try number.float())
     (:number, :text(text)) if is_plain_number(text) => :number(try text.to_float())

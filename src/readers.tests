@@ -16,6 +16,14 @@ test "text is a string as it is, or anything else as a property prints it" {
   expect reading(:text, each("-0", "-0.0001", "1e-400")) == `"0"`
 }
 
+test "text keeps digits that a float would lose, and number doesn't" {
+  expect reading(:text, "9100000000000094e2") == `"910000000000009400"`
+  expect reading(:text, "9".repeat(308) + ".9995") == "\"1{"0".repeat(308)}\""
+  expect reading(:text, "0.0004" + "9".repeat(1000)) == `"0"`
+  expect reading(:text, "-5e-4") == `"-0.001"`
+  expect reading(:number, "9007199254740993") == "9007199254740992"
+}
+
 test "a number can be a string of digits, with a sign and a point" {
   expect reading(:number, each("2", "0.2e1", `"2"`, `"002"`, `"2.00"`)) == "2"
   expect reading(:number, `"-0.25"`) == "-0.25"
