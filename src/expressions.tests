@@ -287,3 +287,53 @@ test "an exponential curve agrees with its closed form" (tenths: u8, from: Zoom,
       and (found - (700.0 - 1000.0 * share)).abs() < 1e-9
   }
 }
+
+fn hex_color(channels: [u8]) -> Text { "#" + channels.map(each => Int(each).hex(2)).join("") }
+
+// Blends two colors whose shares are in this ratio, in whole numbers.
+fn exact_blend(a: [u8; 4], b: [u8; 4], shares: (Int, Int)) -> Outcome {
+  weights = (shares.0 * a[3], shares.1 * b[3])
+  var channels = [0; 4]
+  for index in 0..4 {
+    (first, second) = if index == 3 or weights == (0, 0) { shares } else { weights }
+    total = first + second
+    channels[index] = (2 * (first * a[index] + second * b[index]) + total) / (2 * total)
+  }
+
+  :value(:color(channels))
+}
+
+test "a color counts in any blend by its share times its alpha" (first: [u8; 4], second: [u8; 4]) {
+  for alphas in [
+    (first[3], second[3]),
+    (first[3], first[3]),
+    (first[3], 0),
+    (0, second[3]),
+    (0, 0),
+  ] {
+    a: [u8; 4] = [first[0], first[1], first[2], u8(alphas.0)]
+    b: [u8; 4] = [second[0], second[1], second[2], u8(alphas.1)]
+    (from, to) = (hex_color(a), hex_color(b))
+    stops = "0: {from}, 20: {to}"
+    for zoom in 0..=20 {
+      (done, left) = (2.pow(zoom), 2.pow(20 - zoom))
+      for (text, shares) in [
+        ("mix({from}, {to}, zoom * 0.05)", (20 - zoom, zoom)),
+        ("linear({stops})", (20 - zoom, zoom)),
+        ("exponential(2, {stops})", (2.pow(20) - done, done - 1)),
+        ("exponential(0.5, {stops})", (left - 1, 2.pow(20) - left)),
+      ] {
+        expect (text, zoom, outcome_of(text, :color, zoom))
+          == (text, zoom, exact_blend(a, b, shares))
+      }
+    }
+  }
+}
+
+test "a fade keeps its hue between the stops, however steep its curve is" {
+  base = each(1e-300, 0.01, 0.1, 1.5, 100.0, 4.7e14).without_exponent()
+  stops = each("0: #ff8801, 22: transparent", "0: transparent, 22: #ff8801")
+  for zoom in 1..22 {
+    expect at(zoom, "exponential({base}, {stops})").starts_with("#ff8801")
+  }
+}

@@ -333,9 +333,15 @@ fn mix(from: Known, to: Known, part: F64, whole: F64) -> Known {
     (:number(a), :number(b)) => :number(weigh(a, b, part, whole))
     (:color(a), :color(b)) => {
       var channels = a
+      (first, second) = ((whole - part) * F64(a[3]), part * F64(b[3]))
       for index in 0..4 {
-        channels[index] =
-          (weigh(F64(a[index]), F64(b[index]), part, whole) + 0.5000000005).to_int_clamped(0, 255)
+        level = if index == 3 or first + second == 0.0 {
+          weigh(F64(a[index]), F64(b[index]), part, whole)
+        } else {
+          (F64(a[index]) * first + F64(b[index]) * second) / (first + second)
+        }
+
+        channels[index] = (level + 0.5000000005).to_int_clamped(0, 255)
       }
 
       :color(channels)
