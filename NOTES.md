@@ -77,6 +77,7 @@
   features file.
 - A number is rounded to three places before its property's range is checked, and so is the share
   of `mix`.
+- Colors blend in floating point, so a channel that's less than 5 × 10^-10 below a half rounds up.
 - Between two stops, an exponential curve is refused if the powers of its base overflow, which takes
   a base above 10^14.
 - A declaration whose selectors allow no zoom at all has its types checked, but not its values.

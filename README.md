@@ -124,9 +124,14 @@ A value can use `zoom`, arithmetic, comparisons of numbers, and these functions.
 | `number(name)` | a number attribute, or a string of digits such as `"2"`, `"03"` or `"-1.5"` |
 | `color(name)` | a string attribute that's exactly a color as a stylesheet writes one |
 
-Stops go up in zoom. A curve keeps its first value below them, and its last above them. Colors blend
-in red, green, blue and alpha separately. Arithmetic is in 64-bit floating point, and a property's
-value is rounded to three places, as is a number that becomes text.
+Stops go up in zoom. A curve keeps its first value below them, and its last above them. Arithmetic is
+in 64-bit floating point, and a property's value is rounded to three places, as is a number that
+becomes text.
+
+When colors blend, each of red, green and blue is a weighted average, where a color's weight is its
+share times its alpha. So `linear(10: transparent, 12: white)` is `#ffffff80` at zoom 11. Alpha goes
+by the shares alone, and so do the others if both weights are 0. Only the result is rounded, with
+halves up.
 
 A value that reads no attribute is worked out as the stylesheet is read, at every zoom that its
 selectors allow. So a division by zero or a negative width is reported like a syntax or type error,
@@ -252,7 +257,8 @@ proved that none gets past that check. The ranges themselves are only tested.
   compared with exact arithmetic.
 - **The values of expressions, and each property's range.** Drawn expressions are compared with a
   separate model at every zoom, including where they have no value. It blends by the same formula as
-  the program, so curves are also compared with exact fractions and with their closed form.
+  the program, so curves and blends of colors are also compared with exact fractions, and curves
+  with their closed form.
 - **Where mistakes are found.** Tests put a stray character, a wrong token, a bad value, an open
   comment or an early end at a drawn place in a valid stylesheet, and expect that line and column.
 - **The command line:** its options, writing the reports out, and the exit codes, on examples.

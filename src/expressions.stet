@@ -266,10 +266,14 @@ fn growth(base: F64, levels: Int) -> F64 {
   total
 }
 
-// Returns none if the growth overflowed. Tests show that the share is otherwise always from 0 to 1,
-// but the prover can't follow `powi`.
+// This is for a zoom between two stops, and returns none if the growth overflowed. Tests show that
+// the share is otherwise always from 0 to 1, but the prover can't follow `powi`.
 fn share_of(part: F64, whole: F64) -> Share? {
-  if whole.is_finite() and 0.0 <= part / whole <= 1.0 { Share { part, whole } } else { none }
+  if whole.is_finite() and 0.0 <= part / whole <= 1.0 {
+    Share { part, whole, is_partial: true }
+  } else {
+    none
+  }
 }
 
 fn call(

@@ -81,7 +81,8 @@ test "`if` evaluates one branch, but checks the types of both" {
 
 test "`mix` blends numbers, and each channel of colors" {
   expect at(1, "mix(10, 2, zoom / 4)") == "8"
-  expect at(0, "mix(#00ff10, #ff002000, 0.5)") == "#80801880"
+  expect at(0, "mix(#00ff10, #ff002000, 0.5)") == "#00ff1080"
+  expect at(0, "mix(#00ff10, #ff0020, 0.5)") == "#808018"
   expect at(3, "mix(red, blue, zoom * 0.1 / 0.3)") == "#0000ff"
   expect at(2, "mix(1, 2, zoom)")
     == "zoom) <- value error: `mix` needs a share from 0 to 1, but this is 2 at zoom 2"

@@ -21,8 +21,10 @@ pub fn Value.type_of(self) -> Type {
   }
 }
 
-// It's kept as a fraction, since one such as 3/10 has no exact float.
-pub data Share { part: F64, whole: F64 = 1.0 } where 0.0 <= part / whole <= 1.0
+// It's kept as a fraction, since one such as 3/10 has no exact float. `is_partial` says that it's
+// less than 1, even if by too little for `part` and `whole` to differ.
+pub data Share { part: F64, whole: F64 = 1.0, is_partial: Bool = false }
+  where 0.0 <= part / whole <= 1.0
 
 // Returns the value that's `share` of the way between two numbers or two colors.
 pub fn blend(from: Value, to: Value, share: Share) -> Value {
@@ -32,10 +34,24 @@ pub fn blend(from: Value, to: Value, share: Share) -> Value {
   if from is :number(a) and to is :number(b) { return :number(between(a, b, share)) }
   (:color(a), :color(b)) = (from, to) else panic("only numbers and colors are blended")
 
-  red = blend_channel(a.red(), b.red(), share)
-  green = blend_channel(a.green(), b.green(), share)
-  blue = blend_channel(a.blue(), b.blue(), share)
+  weighted = share.weighted(a.alpha(), b.alpha())
+  red = blend_channel(a.red(), b.red(), weighted)
+  green = blend_channel(a.green(), b.green(), weighted)
+  blue = blend_channel(a.blue(), b.blue(), weighted)
   :color(colors.rgb(red, green, blue).with_alpha(blend_channel(a.alpha(), b.alpha(), share)))
+}
+
+// Returns the second color's share of the weight, where each weighs its share times its alpha.
+fn Share.weighted(self, from_alpha: u8, to_alpha: u8) -> Share {
+  claim never panics
+
+  if from_alpha == to_alpha { return self }
+  if to_alpha == 0 and @is_partial { return Share { part: 0.0 } }
+
+  ratio = @part / @whole
+  part = ratio * F64(to_alpha)
+  whole = part + (1.0 - ratio) * F64(from_alpha)
+  if whole == 0.0 { self } else { Share { part, whole } }
 }
 
 // Dividing last keeps a whole number or a half exact, for `round` and comparisons. Dividing first
