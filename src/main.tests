@@ -807,3 +807,41 @@ test "a fade from transparent doesn't go through gray" with scenarios {
 
   expect_run("resolve a.style f.json --zoom 11", style, features, CommandResult { stdout })
 }
+
+test "a value needn't be valid at a zoom that no layer reaches it at" with scenarios {
+  style = `
+    #road[zoom >= 10], #rail[zoom >= 14] { #rail { width: zoom - 14 } }
+    #road { #rail { dash: -1 } }
+
+    `
+  features = `
+    [
+    {"id": "A", "layer": "road", "attributes": {}},
+    {"id": "T", "layer": "rail", "attributes": {}}
+    ]
+
+    `
+  stdout = `
+    A (road)
+    T (rail)
+      width: 1
+
+    `
+
+  expect_run("resolve a.style f.json --zoom 15", style, features, CommandResult { stdout })
+}
+
+test "a selector with no layer lets any layer through" with scenarios {
+  style = `
+    #road[zoom >= 10], #rail[zoom >= 14], [bridge][zoom >= 12] {
+      #rail { width: zoom - 14 }
+    }
+
+    `
+
+  expect_run("check a.style f.json", style, "[]", refused(`
+    a.style:2:18: value error: width must be 0 or more, but this is -2 at zoom 12
+      |   #rail { width: zoom - 14 }
+      |                  ^
+    `))
+}
