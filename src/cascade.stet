@@ -2,7 +2,7 @@
 import ./features { Feature }
 import ./properties { Property }
 import ./selectors { Rank, best_rank, too_many_conditions }
-import ./stylesheet { Declaration, Rule, Stylesheet, allows_zoom, holds, is_defined }
+import ./stylesheet { Declaration, Rule, Stylesheet, admits, holds, is_defined }
 import ./zooms { Zoom }
 
 // A rule matches if one of its selectors does and its parent does. Its rank is then that of its
@@ -293,7 +293,7 @@ pub fn resolve(sheet: Stylesheet, feature: Feature, zoom: Zoom) -> List<Text?> {
   // A rule that matches allows the zoom, so its fixed declarations have values there.
   prove every index in 0..sheet.rules.size {
     if rule_rank(sheet.rules, index, feature, zoom) is not none {
-      allows_zoom(sheet.rules, index, zoom)
+      admits(sheet.rules, index, feature.layer, zoom)
     }
   }
 
@@ -322,7 +322,7 @@ pub proof fn match_has_value(sheet: Stylesheet, index: Size, feature: Feature, z
 
   prove every rule in 0..sheet.rules.size {
     if rule_rank(sheet.rules, rule, feature, zoom) is not none {
-      allows_zoom(sheet.rules, rule, zoom)
+      admits(sheet.rules, rule, feature.layer, zoom)
     }
   }
 }

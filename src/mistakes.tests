@@ -53,24 +53,34 @@ data Site { setting: Setting, zooms: List<Int>, first: Size, end: Size }
 // `limits` are the tokens that follow `<` and the like in a condition on an attribute.
 data Sample { writer: Writer, sites: List<Site> = [], limits: List<Size> = [] }
 
+// A layer as a selector writes it, at one zoom. No selector names the last of these layers.
+data Spot { layer: Text, zoom: Int }
+
+const layers: List<Text> = ["#road", `#"rivière"`, "#other"]
+
+fn all_spots() -> List<Spot> {
+  layers.flat_map(layer => List.filled_by(23, zoom => Spot { layer, zoom }))
+}
+
 fn draw_sample(seed: u64, reads: Bool = false) -> Sample {
   var sample = Sample { writer: Writer { rng: random.new(seed), slips: 0.0, reads } }
-  for _ in 0..sample.writer.rng.between(1, 3) { sample.rule(List.filled_by(23, zoom => zoom), 2) }
+  for _ in 0..sample.writer.rng.between(1, 3) { sample.rule(all_spots(), 2) }
   sample
 }
 
-fn Sample.rule(edit self, inherited: [Int], depth: Int) {
+fn Sample.rule(edit self, inherited: [Spot], depth: Int) {
   var allowed = @selector()
   while @writer.rng.chance(0.3) {
     @writer.tokens.push(",")
     allowed += @selector()
   }
 
-  zooms = inherited.filter(zoom => allowed.has(zoom))
+  spots = inherited.filter(spot => allowed.has(spot))
+  zooms = List.filled_by(23, zoom => zoom).filter(zoom => spots.any(spot => spot.zoom == zoom))
   @writer.tokens.push("\{")
   for _ in 0..@writer.rng.below(3) {
     if depth > 0 and @writer.rng.chance(0.5) {
-      @rule(zooms, depth - 1)
+      @rule(spots, depth - 1)
     } else {
       @declaration(zooms)
     }
@@ -81,13 +91,13 @@ fn Sample.rule(edit self, inherited: [Int], depth: Int) {
   @writer.tokens.push("}")
 }
 
-// Returns the zooms that the selector allows.
-fn Sample.selector(edit self) -> List<Int> {
-  var zooms = List.filled_by(23, zoom => zoom)
+// Returns the spots that the selector allows.
+fn Sample.selector(edit self) -> List<Spot> {
   head = @writer.pick<Text>(["*", "#road", `#"rivière"`, ""])
   if head != "" { @writer.tokens.push(head) }
-  if head == "*" { return zooms }
+  if head == "*" { return all_spots() }
 
+  var spots = all_spots().filter(spot => head == "" or spot.layer == head)
   for _ in 0..@writer.rng.between(Int(head == ""), 2) {
     name = @writer.pick<Text>(["kind", "zoom-level", `"名前"`])
     symbol = @writer.pick<Text>(["=", "!=", "<", "<=", ">", ">="])
@@ -109,16 +119,16 @@ fn Sample.selector(edit self) -> List<Int> {
       else => {
         level = @writer.rng.below(23)
         @writer.tokens += ["[", "zoom", symbol, "{level}", "]"]
-        zooms.retain(zoom => if zoom == level {
+        spots.retain(spot => if spot.zoom == level {
           symbol is "=" | "<=" | ">="
         } else {
-          symbol == "!=" or symbol.starts_with(if zoom < level { "<" } else { ">" })
+          symbol == "!=" or symbol.starts_with(if spot.zoom < level { "<" } else { ">" })
         })
       }
     }
   }
 
-  zooms
+  spots
 }
 
 fn Sample.declaration(edit self, take zooms: List<Int>) {

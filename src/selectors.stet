@@ -124,6 +124,12 @@ pub fn Selector.allows(self, zoom: Zoom) -> Bool {
   @conditions.all(condition => condition.allows(zoom))
 }
 
+// Returns whether the conditions on the layer and the zoom hold.
+pub fn Selector.admits(self, layer: Str, zoom: Zoom) -> Bool {
+  @allows(zoom)
+    and @conditions.all(condition => if condition is :layer(name) { name == layer } else { true })
+}
+
 // What one condition adds to a rank, as (layers, attributes, zooms).
 spec fn weight(condition: Condition) -> (Int, Int, Int) {
   match condition {

@@ -49,17 +49,22 @@ pub fn Declaration.value(self, feature: Feature, zoom: Zoom) -> Text? {
   }
 }
 
-// The rule's conditions on the zoom hold, and so do those that it inherits.
-pub spec fn allows_zoom(rules: [Rule], index: Int, zoom: Zoom) -> Bool {
+// The rule's conditions on the layer and the zoom hold, and so do those that it inherits.
+pub spec fn admits(rules: [Rule], index: Int, layer: Text, zoom: Zoom) -> Bool {
   decreases index
 
   rule = rules.get(index) else return false
-  any selector in rule.selectors { selector.allows(zoom) }
+  any selector in rule.selectors { selector.admits(layer, zoom) }
     and if rule.parent is some(parent) {
-      parent < index and allows_zoom(rules, parent, zoom)
+      parent < index and admits(rules, parent, layer, zoom)
     } else {
       true
     }
+}
+
+// Some one layer gets through the rule and all those around it.
+pub spec fn allows_zoom(rules: [Rule], index: Int, zoom: Zoom) -> Bool {
+  any layer: Text { admits(rules, index, layer, zoom) }
 }
 
 // A declaration that reads no attribute has a value wherever its rule could match.
@@ -126,7 +131,9 @@ pub fn Stylesheet.add_rule(edit self, take rule: Rule) -> Size {
   claim identical(@declarations, old @declarations)
   claim every index in 0..result {
     every zoom in 0..=max_zoom {
-      allows_zoom(@rules, index, zoom) == allows_zoom(old @rules, index, zoom)
+      every layer: Text {
+        admits(@rules, index, layer, zoom) == admits(old @rules, index, layer, zoom)
+      }
     }
   }
 
