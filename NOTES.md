@@ -80,5 +80,6 @@
 - Colors blend in floating point, so a channel that's less than 5 × 10^-10 below a half rounds up.
 - Between two stops, an exponential curve is refused if the powers of its base overflow, which takes
   a base above 10^14.
-- A declaration whose selectors allow no zoom at all has its types checked, but not its values.
+- A declaration whose selectors allow no zoom at all, as in `#road { #rail { … } }`, has its types
+  checked, but not its values.
 - Both files are UTF-8, and may begin with a byte-order mark.

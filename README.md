@@ -142,6 +142,14 @@ the run:
       | #road { width: 2 * red }
       |                    ^
 
+The selectors allow a zoom if some one layer meets the layer and zoom conditions of the value's rule,
+and of all the rules around it. So this width is worked out only from zoom 14 up:
+
+    #road[zoom >= 10], #rail[zoom >= 14] { #rail { width: zoom - 14 } }
+
+Conditions on attributes rule out no zoom, even if they contradict each other. So
+`[toll] { [!toll] { width: -1 } }` is refused, though it can never match.
+
 ### Values from attributes
 
     #road {

@@ -3,23 +3,30 @@ import scan { Scanner }
 import ./expression_parser { parse_expression }
 import ./expressions { Expression, type_of }
 import ./formulas { Formula }
+import ./layers { Layers }
 import ./properties { Property }
 import ./selector_parser { parse_selectors }
-import ./selectors { Selector }
 import ./source { syntax_error, value_error }
 import ./stylesheet {
-  Declaration, Definition, Rule, Stylesheet, ValueByZoom, allows_zoom, points_into,
+  Declaration, Definition, Rule, Stylesheet, ValueByZoom, admits, allows_zoom, points_into,
 }
 import ./tokens { expected, name_bytes, next_offset, punctuation }
 import ./zooms { Zoom, max_zoom }
 
-// A rule whose `}` hasn't been read yet. `zooms` are those that its selectors and its parents'
-// allow.
-data OpenRule { index: Size, brace_offset: Size, zooms: List<Zoom> }
+// A rule whose `}` hasn't been read yet. `layers` has, for each zoom, those that get through its
+// selectors and its parents'. `zooms` are those at which any does.
+data OpenRule { index: Size, brace_offset: Size, layers: LayersByZoom, zooms: List<Zoom> }
+
+type LayersByZoom = List<Layers> where it.size == max_zoom + 1
 
 spec fn knows_its_zooms(rule: OpenRule, rules: [Rule]) -> Bool {
   rule.index < rules.size
     and every zoom in 0..=max_zoom { rule.zooms.has(zoom) == allows_zoom(rules, rule.index, zoom) }
+    and every zoom in 0..=max_zoom {
+      every layer: Text {
+        rule.layers[zoom].has(layer) == admits(rules, rule.index, layer, zoom)
+      }
+    }
 }
 
 pub fn parse(text: Str) -> Stylesheet {
@@ -56,29 +63,29 @@ fn open_rule(edit input: Scanner, edit sheet: Stylesheet, parent: read OpenRule?
   brace_offset = next_offset(edit input)
   punctuation(edit input, "\{")
 
-  zooms = allowed_zooms(selectors, parent)
+  layers = List.filled_by(max_zoom + 1, zoom => {
+    inherited: Layers = parent?.layers[zoom] else :every_layer
+    inherited.narrowed(selectors, zoom)
+  })
+
+  zooms = allowed_zooms(layers)
   index = sheet.add_rule(Rule { parent: parent?.index, selectors })
-  OpenRule { index, brace_offset, zooms }
+  OpenRule { index, brace_offset, layers, zooms }
 }
 
-fn allowed_zooms(selectors: [Selector], parent: read OpenRule?) -> List<Zoom> {
-  claim every zoom in 0..=max_zoom { result.has(zoom) == is_allowed(selectors, parent, zoom) }
+fn allowed_zooms(layers: LayersByZoom) -> List<Zoom> {
+  claim every zoom in 0..=max_zoom { result.has(zoom) == layers[zoom].has_any() }
 
   var zooms = List<Zoom>()
   for zoom in 0..max_zoom + 1 {
     invariant every each in 0..=max_zoom {
-      zooms.has(each) == (each < zoom and is_allowed(selectors, parent, each))
+      zooms.has(each) == (each < zoom and layers[each].has_any())
     }
 
-    if is_allowed(selectors, parent, zoom) { zooms.push(zoom) }
+    if layers[zoom].has_any() { zooms.push(zoom) }
   }
 
   zooms
-}
-
-fn is_allowed(selectors: [Selector], parent: read OpenRule?, zoom: Zoom) -> Bool {
-  is_inherited = parent?.zooms.has(zoom) else true
-  is_inherited and selectors.any(selector => selector.allows(zoom))
 }
 
 fn parse_declaration(edit input: Scanner, rule: OpenRule) -> Declaration {

@@ -72,6 +72,18 @@ test "a value only has to be valid at the zooms that its selectors allow" {
   expect mistake(`[zoom > 22] { width: red }`).contains("type error")
 }
 
+test "one layer has to get through all the rules around a value" {
+  expect mistake(`#a, #b { #b, #c { #a, #c { width: -1 } } }`) == "no mistake"
+  expect mistake(`#a, #b[zoom > 5] { * { [x] { #"b" { width: zoom - 6 } } } }`) == "no mistake"
+  expect mistake(`#a, #b[zoom > 5] { #b, [zoom = 2] { width: zoom - 6 } }`).ends_with("at zoom 2")
+  expect mistake(`#a, #b { #a {} #b { width: -1 } }`).contains("value error")
+  expect mistake(`#a { #b { width: red } }`).contains("type error")
+}
+
+test "conditions on attributes rule out no zoom" {
+  expect mistake(`[x] { [!x] { width: -1 } }`).contains("value error")
+}
+
 test "a rounding error doesn't put a value out of range" {
   expect value_of("width: 0.3 - 0.1 * 3") == "0"
   expect value_of("z-index: 0.1 * 3 * 10") == "3"

@@ -130,6 +130,15 @@ pub fn Selector.admits(self, layer: Str, zoom: Zoom) -> Bool {
     and @conditions.all(condition => if condition is :layer(name) { name == layer } else { true })
 }
 
+// Returns the layer that the selector asks for, or none if any will do.
+pub fn Selector.layer(self) -> read Text? {
+  for condition in @conditions {
+    if condition is :layer(name) { return name }
+  }
+
+  none
+}
+
 // What one condition adds to a rank, as (layers, attributes, zooms).
 spec fn weight(condition: Condition) -> (Int, Int, Int) {
   match condition {
