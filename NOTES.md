@@ -28,6 +28,8 @@
    or there's no runner-up. Values are compared as `resolve` prints them.
 9. **An entry of `check` ends with "check the data first" exactly when `resolve` warns** about that
    declaration at some zoom.
+10. **Once my stylesheet loads, a declaration that reads no attribute has a value in range** wherever
+    its rule matches.
 
 ## Other rules
 - `resolve` prints features in the file's order, and properties in one fixed order, whatever the

@@ -230,14 +230,18 @@ has one.
 - **Deleting.** No supplied feature changes at any zoom if you delete some or all of the overridden
   and unmatched declarations. None changes if you delete *everything* that `check --redundant`
   lists, but deleting only part of that list can change one.
-- **No later failure.** A declaration that reads no attribute has a value wherever its rule matches.
-  Working out a report or the warnings always ends and doesn't crash, whatever the attributes are.
+- **No later failure.** A declaration that reads no attribute has a value in its property's range
+  wherever its rule matches. The ranges themselves are only tested. Working out a report or the
+  warnings always ends and doesn't crash, whatever the attributes are.
 
 These are about mistakes and places in the stylesheet.
 
 - **Types.** An expression passes the type check exactly when it follows the typing rules, which
   are written out as `type_of` in src/expressions.stet. Working it out then gives a value of that
   type, or a mistake to report, and doesn't crash.
+- **Allowed zooms.** The zooms that are found for a rule are exactly those at which some one layer
+  gets through it and all the rules around it. That a value is never refused for any other zoom is
+  only tested.
 - **Places.** Lines and columns are counted correctly for a mistake, and for the first line of an
   entry of `check`. The entry points at the name of its property. That it's the right mention of
   that name, and that a mistake is blamed on the right spot, are only tested. So are line endings

@@ -2,7 +2,9 @@
 import ./features { Feature }
 import ./properties { Property }
 import ./selectors { Rank, best_rank, too_many_conditions }
-import ./stylesheet { Declaration, Rule, Stylesheet, admits, holds, is_defined }
+import ./stylesheet {
+  Declaration, Rule, Stylesheet, admits, allows_zoom, holds, is_defined, is_in_range,
+}
 import ./zooms { Zoom }
 
 // A rule matches if one of its selectors does and its parent does. Its rank is then that of its
@@ -293,8 +295,10 @@ pub fn resolve(sheet: Stylesheet, feature: Feature, zoom: Zoom) -> List<Text?> {
   // A rule that matches allows the zoom, so its fixed declarations have values there.
   prove every index in 0..sheet.rules.size {
     if rule_rank(sheet.rules, index, feature, zoom) is not none {
-      admits(sheet.rules, index, feature.layer, zoom)
+      allows_zoom(sheet.rules, index, zoom)
     }
+  } by {
+    match_is_allowed(sheet.rules, index, feature, zoom)
   }
 
   run(sheet, feature, zoom).winners.map(found => {
@@ -320,9 +324,31 @@ pub proof fn match_has_value(sheet: Stylesheet, index: Size, feature: Feature, z
     and matches(sheet, sheet.declarations[index], feature, zoom)
   claim sheet.declarations[index].value(feature, zoom) is not none
 
-  prove every rule in 0..sheet.rules.size {
-    if rule_rank(sheet.rules, rule, feature, zoom) is not none {
-      admits(sheet.rules, rule, feature.layer, zoom)
-    }
+  match_is_allowed(sheet.rules, sheet.declarations[index].rule, feature, zoom)
+}
+
+// The harm that skipping a zoom on loading must never do: leave a value that reads no attribute
+// missing or out of range for a feature that gets there.
+pub proof fn fixed_value_is_in_range(sheet: Stylesheet, index: Size, feature: Feature, zoom: Zoom) {
+  require index < sheet.declarations.size
+
+  spec declaration = sheet.declarations[index]
+
+  require declaration.definition is :fixed(_)
+  require rule_rank(sheet.rules, declaration.rule, feature, zoom) is not none
+
+  claim declaration.value(feature, zoom) is some(text) and is_in_range(text, declaration.property)
+
+  match_is_allowed(sheet.rules, declaration.rule, feature, zoom)
+}
+
+proof fn match_is_allowed(rules: [Rule], index: Int, feature: Feature, zoom: Zoom) {
+  decreases index
+  claim if rule_rank(rules, index, feature, zoom) is not none {
+    admits(rules, index, feature.layer, zoom) and allows_zoom(rules, index, zoom)
+  }
+
+  if rules.get(index)?.parent is some(parent) and parent < index {
+    match_is_allowed(rules, parent, feature, zoom)
   }
 }

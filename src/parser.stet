@@ -8,7 +8,8 @@ import ./properties { Property }
 import ./selector_parser { parse_selectors }
 import ./source { syntax_error, value_error }
 import ./stylesheet {
-  Declaration, Definition, Rule, Stylesheet, ValueByZoom, admits, allows_zoom, points_into,
+  Declaration, Definition, Rule, Stylesheet, ValueByZoom, admits, allows_zoom, is_in_range,
+  points_into,
 }
 import ./tokens { expected, name_bytes, next_offset, punctuation }
 import ./zooms { Zoom, max_zoom }
@@ -132,7 +133,7 @@ fn tabulate(expression: Expression, property: Property, zooms: [Zoom]) -> ValueB
   proved require type_of(expression) is not none
   claim never panics except ["deep recursion"]
   claim if succeeds {
-    every zoom in zooms { result[zoom] is not none }
+    every zoom in zooms { result[zoom] is some(text) and is_in_range(text, property) }
   }
 
   var values = List.filled<Text?>(max_zoom + 1, none)

@@ -36,12 +36,15 @@ pub fn Declaration.has_value(self, feature: Feature, zoom: Zoom) -> Bool {
   formula.value(@property.domain, feature, zoom) is not none
 }
 
+// The text is how some value in the property's range is printed.
+pub spec fn is_in_range(text: Text, property: Property) -> Bool {
+  any value: Value { property.domain.accepts(value) and text == value.show() }
+}
+
 // Returns the value as it's printed.
 pub fn Declaration.value(self, feature: Feature, zoom: Zoom) -> Text? {
   // No attribute can give a property a value outside its range.
-  claim if @definition is :formula(_) and result is some(text) {
-    any value: Value { @property.domain.accepts(value) and text == value.show() }
-  }
+  claim if @definition is :formula(_) and result is some(text) { is_in_range(text, @property) }
 
   match @definition {
     :fixed(values) => values[zoom]
@@ -67,11 +70,13 @@ pub spec fn allows_zoom(rules: [Rule], index: Int, zoom: Zoom) -> Bool {
   any layer: Text { admits(rules, index, layer, zoom) }
 }
 
-// A declaration that reads no attribute has a value wherever its rule could match.
+// A declaration that reads no attribute has a value in range wherever its rule could match.
 pub spec fn has_its_values(declaration: Declaration, rules: [Rule]) -> Bool {
   :fixed(values) = declaration.definition else return true
   every zoom in 0..=max_zoom {
-    if allows_zoom(rules, declaration.rule, zoom) { values[zoom] is not none }
+    if allows_zoom(rules, declaration.rule, zoom) {
+      values[zoom] is some(text) and is_in_range(text, declaration.property)
+    }
   }
 }
 
