@@ -70,6 +70,11 @@ awk 'BEGIN {
 }' > style
 expect_summary style features '202 declarations: 50 overridden, 0 unmatched, 99 redundant' --redundant
 
+# The same features all lack a height, so they look alike, and only the very last has bad data.
+awk 'BEGIN { for (i = 0; i < 200; i++) print "#road { width: number(height) + number(lanes) }" }' > style
+expect_summary style features '200 declarations: 0 overridden, 200 unmatched' --unmatched
+[ "$(grep -c '^  check the data first: it would win for 99999 (road) at zoom 0,' out)" = 200 ]
+
 echo '[{"id": 1, "layer": "a", "attributes": {"lanes": 3}}]' > one
 
 # 200,000 declarations on one line.
@@ -83,6 +88,15 @@ awk 'BEGIN {
   for (i = 0; i < 10000; i++) print "}"
 }' > style
 expect_summary style one '10,000 declarations: 9,999 overridden, 0 unmatched'
+
+# A list of 20,000 layers around 20,000 rules, none of which any layer gets through below zoom 6.
+awk 'BEGIN {
+  for (i = 0; i < 20000; i++) print "#l" i "[zoom > 5],"
+  print "#a {"
+  for (i = 0; i < 20000; i++) print "#l" i ", [zoom > 9] { width: zoom - 6 }"
+  print "}"
+}' > style
+expect_summary style one '20,000 declarations: 19,999 overridden, 0 unmatched'
 
 # The deepest expression that's allowed, which the proofs take to fit on the stack.
 awk 'BEGIN {
