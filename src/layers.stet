@@ -12,12 +12,7 @@ pub fn Layers.has(self, layer: Text) -> Bool {
 pub fn Layers.has_any(self) -> Bool {
   claim result == any layer: Text { @has(layer) }
 
-  :only(names) = self else {
-    prove @has("")
-    return true
-  }
-
-  prove names.value.is_empty() or @has(names.value.key_at(0))
+  :only(names) = self else return true
   not names.value.is_empty()
 }
 
