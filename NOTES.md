@@ -1,11 +1,7 @@
 # Notes
 
 ## Open questions about the spec
-- **What should `--redundant` list when a declaration repeats one that's listed too?** In
-  `width: 1; width: 1` the first is overridden and the second is redundant, and deleting both loses
-  the width. The ticket would list both, but SPEC.md says that everything reported can be deleted
-  (rule 4). So rule 4 wins, and the second is neither listed nor counted. The same can happen between
-  two redundant ones. Should such a declaration be mentioned in some other way?
+None.
 
 ## Rules that must always hold
 1. **The most specific selector wins.** Each property of a feature comes from the matching
@@ -40,7 +36,8 @@
   zoom. It names the runner-up there, even if that one is listed too.
 - `--redundant` lists every redundant declaration if rule 4 allows that. Otherwise it goes through
   them in the stylesheet's order, and lists each that can be deleted along with the overridden ones
-  and those listed so far, until no more can be. The summary counts those that it lists.
+  and those listed so far, until no more can be. One that has to stay is neither listed, counted nor
+  mentioned.
 - `label` takes any text, and is printed like `icon`, just before `label-color`.
 - `text(NAME)` writes a number with no exponent, no trailing zero after the point and no `-0`.
 - `number(NAME)` reads a number, or a string of digits with perhaps a leading `-` and a `.` between

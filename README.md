@@ -55,7 +55,8 @@ A warning about bad data doesn't change it.
 
 ## Features
 The features file is a JSON list. Each feature has an `id` (a string or a number), a `layer`, and
-perhaps `attributes`, whose values are strings, numbers or booleans. A null counts as left out.
+perhaps `attributes`, whose values are strings, numbers or booleans. A null counts as left out. The
+file has to be smaller than 1 GiB, or it's refused.
 
     [{"id": "M1", "layer": "road", "attributes": {"kind": "motorway", "lanes": 6}}]
 
@@ -298,6 +299,10 @@ if it has `zoom` or a curve in it. For 100,000 features with their own names, an
 | 50 of them are curves that read an attribute, and apply to every feature | 2 s | 10 s |
 | 200 rules, where 12 labels each read an attribute that's missing at random | 1.5 s | 9 s |
 
-`check --redundant` goes through the features a second time, so it takes about twice as long as
-`check`. While a declaration looks redundant, it compares values that read attributes for each
-feature and zoom. So with 50 such curves that all repeat each other, it takes four times as long.
+If `check` lists a declaration that lacks a value somewhere, it works that value out again to look
+for bad data. If that's so of most declarations and features, it takes two to three times as long.
+
+`check --redundant` can take far longer than `check`. While a declaration looks redundant, it works
+out the values that read attributes, its own and those that it beats, for each feature at each zoom.
+With 200 rules like `#place[pop >= 1000] { label: text(name) }` and 100,000 features, it took 28 s,
+against 1.4 s without. If no value reads an attribute, it takes up to about twice as long.
