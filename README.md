@@ -218,7 +218,8 @@ has one.
   later one wins a tie. No other feature affects the result.
 - **Warnings.** A feature counts against a declaration exactly when the declaration has no value
   for it but would have won, and one of the three cases above holds. The count and the first such
-  feature are right. Finding which attributes a value reads, and how, is only tested.
+  feature are right. Finding which attributes a value reads, and whether each can be read as asked,
+  is only tested.
 - **What `check` lists.** A declaration is listed as overridden exactly when it matches somewhere
   and wins nowhere. With `--unmatched`, it's listed as unmatched exactly when it matches nowhere.
   Each is listed once, in the stylesheet's order. Only `--redundant` adds other entries.
@@ -305,4 +306,4 @@ for bad data. If that's so of most declarations and features, it takes two to th
 `check --redundant` can take far longer than `check`. While a declaration looks redundant, it works
 out the values that read attributes, its own and those that it beats, for each feature at each zoom.
 With 200 rules like `#place[pop >= 1000] { label: text(name) }` and 100,000 features, it took 28 s,
-against 1.4 s without. If no value reads an attribute, it takes up to about twice as long.
+against 1.4 s without.
