@@ -1,8 +1,5 @@
 # Notes
 
-## Open questions about the spec
-None.
-
 ## Rules that must always hold
 1. **The most specific selector wins.** Each property of a feature comes from the matching
    declaration of the highest rank, and from the later one if ranks tie. A declaration doesn't match
@@ -10,55 +7,39 @@ None.
 2. **A nested rule inherits its parents' conditions.** It matches only where they all match, and
    their conditions count toward its rank.
 3. **`check` calls a declaration overridden exactly when it is:** it matches some feature at some
-   zoom, and loses for every feature and zoom that it matches.
-4. **I can delete everything that `check` reports,** all at once, and no supplied feature looks any
-   different at any zoom. That includes what `--redundant` lists.
+   zoom, and loses for every feature and zoom that it matches, even if it loses to the same value.
+4. **I can delete everything that `check` lists,** all at once, and no supplied feature looks any
+   different at any zoom. I can also delete just some of the overridden and unmatched declarations.
 5. **A mistake in my stylesheet is shown at its line and column,** whichever features and zoom I
    ask for. The exception is a value error in working out a declaration that reads an attribute,
    which gives no value instead. Stops out of order, a stop that isn't a zoom level, a base of 0 or
    less and a written number that's too large are always mistakes.
-6. **Once both files have loaded, no attribute can stop a run,** or give a property a value outside
-   its range.
+6. **Once both files have loaded, no value or attribute can stop a run,** and no property gets a
+   value outside its range. A declaration that reads no attribute has a value wherever its rule
+   matches.
 7. **A feature's properties depend on no other feature,** however alike they are.
 8. **A declaration is never called redundant if, anywhere it wins, the runner-up's value differs,**
    or there's no runner-up. Values are compared as `resolve` prints them.
 9. **An entry of `check` ends with "check the data first" exactly when `resolve` warns** about that
    declaration at some zoom.
-10. **Once my stylesheet loads, a declaration that reads no attribute has a value in range** wherever
-    its rule matches.
 
 ## Other rules
 - `resolve` prints features in the file's order, and properties in one fixed order, whatever the
-  order of the declarations. `check` lists declarations in the stylesheet's order.
-- The example for an overridden declaration is the first feature that it matches, at the lowest
-  zoom. Other declarations may beat it elsewhere.
-- The example for a redundant declaration is the first feature that it wins for, at the lowest such
-  zoom. It names the runner-up there, even if that one is listed too.
+  order of the declarations. `label` is printed like `icon`, just before `label-color`.
+- `resolve` prints one warning for each declaration that a feature counts against, in the
+  stylesheet's order and after the features. It names the earliest such feature. Several
+  declarations of one property may each get one. `check` prints no warnings on standard error.
+- For a warning, a number that's too large for a float counts as an attribute that can't be read.
+- An entry's example is the first feature that an overridden declaration matches, or that a
+  redundant one wins for, at the lowest such zoom. It names the winner or the runner-up there, which
+  may be another declaration elsewhere. A runner-up is named even if it's listed too.
 - `--redundant` lists every redundant declaration if rule 4 allows that. Otherwise it goes through
   them in the stylesheet's order, and lists each that can be deleted along with the overridden ones
   and those listed so far, until no more can be. One that has to stay is neither listed, counted nor
   mentioned.
-- `label` takes any text, and is printed like `icon`, just before `label-color`.
 - `text(NAME)` writes a number with no exponent, no trailing zero after the point and no `-0`.
-- `number(NAME)` reads a number, or a string of digits with perhaps a leading `-` and a `.` between
-  digits. `color(NAME)` reads a string that's exactly a color as a stylesheet writes one, so not
-  `f80` or `rgb(0 0 0)`.
-- NAME is written as in a selector, so an attribute that's called `"zoom"` needs its quotes.
-- `join` runs one or more texts or numbers together. `first` gives the first of two or more, all of
-  one type, that has a value. It doesn't look at the property's range.
-- An attribute that's missing, can't be read as asked, or is too large for a float has no value,
-  and nor has whatever needs it. `if` needs its condition and the chosen branch, and a curve needs
-  the one or two stops that give its value at that zoom.
-- A declaration reads an attribute if it names one anywhere, even in a branch that's never chosen.
-  Then a value error in working it out, or a result outside the property's range, gives no value.
-- In a declaration that reads no attribute, all the arguments of `first` are worked out, so
-  `first(2, 1 / 0)` is a mistake.
-- `resolve` counts a feature against a declaration that has no value but would have won if it had
-  one, in the three cases that README.md lists. A number that's too large for a float counts as one
-  that can't be read. Several declarations may count for one property. Each gets one warning on
-  standard error, in the stylesheet's order and after the features, with its count and its earliest
-  feature. The exit code stays 0, and `check` prints no warnings there.
-- A declaration that loses to one with the same value is still overridden.
+- In a string, `number(NAME)` allows only digits, a leading `-` and one `.` between digits.
+- `first` doesn't pass over an argument for being outside the property's range.
 - Lines and columns start at 1. A line of a stylesheet ends at a line feed, a carriage return, or
   the two together. A column counts characters, and a tab is one.
 - A mistake in arithmetic, such as a division by zero, is shown at its operator. A wrong type, a bad
