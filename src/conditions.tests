@@ -1,7 +1,7 @@
 // Tries README.md's table of conditions from the text of both files. Matching is proved only for
 // what has been read, so this is what would catch a value that's read as another.
 import ./cascade
-import ./features
+import ./helpers { feature_with }
 import ./parser
 
 // Both files spell these the same way. Those with the same `value` are equal, and numbers are in
@@ -29,9 +29,9 @@ table Constant | text: Str          | value: Int | is_number: Bool {
 }
 
 fn is_matched(selector: Str, layer: Str, attributes: Str) -> Bool {
-  read = features.parse("[\{\"id\": 1, \"layer\": {layer}, \"attributes\": \{{attributes}}}]")
+  feature = feature_with("\{{attributes}}", layer)
   sheet = parser.parse("{selector} \{ width: 1 }")
-  cascade.resolve(sheet, read[0], 0).any(value => value is not none)
+  cascade.resolve(sheet, feature, 0).any(value => value is not none)
 }
 
 // Lists the comparisons with `wanted` that hold, of those that it can be used in.

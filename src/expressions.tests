@@ -1,11 +1,11 @@
 import random
 import ./expression_parser { parse_expression }
+import ./helpers { show_mistake }
 import ./layouts { lay_out }
 import ./terms { Known, Sort, Writer }
 import ./tokens
 
-// Returns the value as it's printed, or else the mistake, after the text that's left from its
-// place.
+// Returns the value as it's printed, or else the mistake.
 fn at(zoom: Zoom, text: Str) -> Text {
   var input = tokens.start(text)
   {
@@ -13,7 +13,7 @@ fn at(zoom: Zoom, text: Str) -> Text {
     _ = expression.infer_type()
     expression.evaluate(zoom, none).show()
   } catch e {
-    "{text[e.offset..]} <- {e.kind.title}: {e.message}"
+    show_mistake(e, text)
   }
 }
 

@@ -1,21 +1,16 @@
-import ./features
+import ./helpers { feature_with, show_mistake }
 import ./parser
 
 const attributes = `{"two": 2, "bad": "2;3", "name:en": "Ring", "zoom": 7, "ref-2": "round"}`
 
 // Returns the declaration's value as it's printed.
 fn at(zoom: Zoom, declaration: Str) -> Text? {
-  feature = features.parse("[\{\"id\": 1, \"layer\": \"a\", \"attributes\": {attributes}}]")[0]
-  parser.parse("* \{ {declaration} }").declarations[0].value(feature, zoom)
+  parser.parse("* \{ {declaration} }").declarations[0].value(feature_with(attributes), zoom)
 }
 
-// Returns the mistake, after the text that's left from its place.
 fn mistake(declaration: Str) -> Text {
   text = "* \{ {declaration}"
-  _ = parser.parse(text + " }") catch e {
-    return "{text[e.offset..]} <- {e.kind.title}: {e.message}"
-  }
-
+  _ = parser.parse(text + " }") catch e { return show_mistake(e, text) }
   "no mistake"
 }
 

@@ -2,6 +2,7 @@
 // there.
 import random
 import ./features { Feature }
+import ./helpers { feature_with }
 import ./layouts { lay_out }
 import ./parser
 import ./terms { Flaw, Known, Sort, Term, Writer }
@@ -277,7 +278,7 @@ test "a value that reads an attribute has only its types checked, and then agree
 
   style = sample.writer.tokens.join(" ")
   declaration = parser.parse(style).declarations[0]
-  feature = features.parse(`[{"id": 1, "layer": "a", "attributes": ` + terms.attributes + "}]")[0]
+  feature = feature_with(terms.attributes)
   for zoom in 0..=22 {
     expected: Text? = match term.value_if_any(zoom) {
       some(:text(text)) => "\"{text}\""
@@ -291,7 +292,7 @@ test "a value that reads an attribute has only its types checked, and then agree
 
 test "a lost value gets a warning, unless a missing attribute may be all that's wrong" (seed: u64) {
   var writer = Writer { rng: random.new(seed), slips: 0.0, reads: true }
-  one = features.parse(`[{"id": 1, "layer": "a", "attributes": ` + terms.attributes + "}]")
+  feature = feature_with(terms.attributes)
   for _ in 0..10 {
     setting = writer.pick(Setting.all)
     writer.tokens.clear()
@@ -308,7 +309,7 @@ test "a lost value gets a warning, unless a missing attribute may be all that's 
         none => has_unreadable or not lacks_one
       }
 
-      expect (style, warnings.tally(sheet, one, zoom)[0].count) == (style, Int(is_counted))
+      expect (style, warnings.tally(sheet, [feature], zoom)[0].count) == (style, Int(is_counted))
     }
   }
 }

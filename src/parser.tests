@@ -1,8 +1,8 @@
 import ./features { Feature }
+import ./helpers { show_mistake }
 
-// Returns the mistake, after the text that's left from its place.
 fn mistake(text: Str) -> Text {
-  _ = parse(text) catch e { return "{text[e.offset..]} <- {e.kind.title}: {e.message}" }
+  _ = parse(text) catch e { return show_mistake(e, text) }
   "no mistake"
 }
 

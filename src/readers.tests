@@ -1,8 +1,8 @@
-import ./features
+import ./helpers { feature_with }
 
 // Reads an attribute that's written in JSON, and returns the value as it's printed.
 fn reading(reader: Reader, json: Str) -> Text? {
-  feature = features.parse(`[{"id": 1, "layer": "a", "attributes": {"x": ` + json + "}}]")[0]
+  feature = feature_with("\{\"x\": {json}}")
   reader.read(feature.attributes.get("x") else panic("it's there"))?.show()
 }
 

@@ -1,11 +1,12 @@
+import ./helpers { show_mistake }
+
 fn conditions(text: Str) -> List<List<Condition>> {
   var input = tokens.start(text)
   parse_selectors(edit input).map(selector => selector.conditions)
 }
 
-// Returns the mistake, after the text that's left from its place.
 fn mistake(text: Str) -> Text {
-  _ = conditions(text) catch e { return "{text[e.offset..]} <- {e.kind.title}: {e.message}" }
+  _ = conditions(text) catch e { return show_mistake(e, text) }
   "no mistake"
 }
 
