@@ -1,6 +1,6 @@
 // How the two files are read and named, and which ones are refused.
-import server/scenarios { run_command, write_file }
-import /src/main { refused, with_tool }
+import server/scenarios { CommandResult, run_command, write_file }
+import /src/main { expect_run, refused, with_tool }
 
 test "a carriage return alone ends a line, and so a comment" with scenarios {
   with_tool(() => {
@@ -63,4 +63,34 @@ test "a file's name can't add a line or send the terminal a command" with scenar
     write_file(name, "@")
     expect run_command("check '{name}' f").stderr.starts_with("{shown}:1:1: syntax error: ")
   })
+}
+
+test "places allow for a byte-order mark, mixed line endings, tabs and accents" with scenarios {
+  style = "\u{feff}#road \{ width: 1 } // old\r"
+    + "\t/* é */ #road \{ width: 2 }\r\n"
+    + "#road[zoom < 9], #road[zoom >= 9] \{ width: 3 }\n"
+  features = "\u{feff}[\n\{\"id\": \"A\", \"layer\": \"road\"}\n]\n"
+  stdout = `
+    a.style:1:9: overridden: width loses everywhere it matches
+      for A (road) at zoom 0, the one at 3:37 has rank 1,0,1 against 1,0,0
+    a.style:2:18: overridden: width loses everywhere it matches
+      for A (road) at zoom 0, the one at 3:37 has rank 1,0,1 against 1,0,0
+    3 declarations: 2 overridden, 0 unmatched
+
+    `
+
+  expect_run("check a.style f.json", style, features, CommandResult { exit_code: 1, stdout })
+}
+
+test "a feature with a misspelled member is refused" with scenarios {
+  features = `
+    [
+    {"id": "A", "layer": "road"},
+    {"id": "B", "layer": "road", "atributes": {"toll": true}}
+    ]
+
+    `
+  message = `f.json: "[1].atributes": isn't allowed here. Did you mean attributes?`
+
+  expect_run("resolve a.style f.json --zoom 5", "#road \{ width: 1 }\n", features, refused(message))
 }

@@ -94,3 +94,19 @@ test "a selector with no layer lets any layer through" with scenarios {
       |                  ^
     `))
 }
+
+test "a stylesheet that ends inside a rule is shown at the innermost open brace" with scenarios {
+  style = `
+    #road {
+      [toll] { width: 2 }
+      [bridge] { width: 3;
+
+    `
+  message = """
+    a.style:3:12: syntax error: this `\{` is never closed
+      |   [bridge] \{ width: 3;
+      |            ^
+    """
+
+  expect_run("check a.style f.json", style, "[]\n", refused(message))
+}

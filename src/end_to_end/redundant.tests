@@ -170,3 +170,34 @@ test "a line that's written twice is listed once, so that one copy stays" with s
     CommandResult { exit_code: 1, stdout },
   )
 }
+
+test "a repeat of a line that's written twice is redundant, and one copy stays" with scenarios {
+  style = `
+    #road {
+      width: 1;
+      width: 1;
+      [toll] { width: 1 }
+    }
+
+    `
+  features = `
+    [
+    {"id": "A", "layer": "road"},
+    {"id": "B", "layer": "road", "attributes": {"toll": true}}
+    ]
+
+    `
+  stdout = `
+    a.style:2:3: overridden: width loses everywhere it matches
+      for A (road) at zoom 0, the one at 3:3 comes later with the same rank, 1,0,0
+    a.style:4:12: redundant: width only repeats the value it beats
+      for B (road) at zoom 0, the one at 3:3 also gives 1
+    3 declarations: 1 overridden, 0 unmatched, 1 redundant
+
+    `
+
+  expect_run("check a.style f.json --redundant", style, features, CommandResult {
+    exit_code: 1,
+    stdout,
+  })
+}
