@@ -1,5 +1,8 @@
+import random
 import ./helpers { feature_with, show_mistake }
 import ./parser
+import ./samples { Sample, Setting }
+import ./terms { Writer }
 
 const attributes = `{"two": 2, "bad": "2;3", "name:en": "Ring", "zoom": 7, "ref-2": "round"}`
 
@@ -97,4 +100,38 @@ test "a badly written curve is shown before a later mistake in the same value" {
   expect mistake("width: step(5: number(two), 5: red)").starts_with("5: red) <- value error")
   expect mistake("label: exponential(0, 0: text(two))").starts_with("0, 0: text(two)) <- value")
   expect mistake("width: step(23: number(two), 5 1)").starts_with("23: number(two), 5 1) <- value")
+}
+
+test "a value that reads an attribute has only its types checked, and then agrees with the model" (
+  seed: u64,
+  has_slips: Bool,
+) {
+  var sample = Sample { writer: Writer { rng: random.new(seed), slips: 0.0, reads: true } }
+  setting = sample.writer.pick(Setting.all)
+  sample.writer.tokens = ["*", "\{", Text(setting.word), ":"]
+  if has_slips { sample.writer.slips = 0.1 }
+
+  var term = sample.writer.term(setting.sort, 3)
+  while not sample.writer.tokens.any(token => terms.is_reading(token)) {
+    sample.writer.tokens.truncate(4)
+    term = sample.writer.term(setting.sort, sample.writer.rng.below(4))
+  }
+
+  sample.writer.tokens.push("}")
+  flaw = setting.flaw(term, [])
+  sample.expect_flaw(flaw)
+  if flaw is not none { return }
+
+  style = sample.writer.tokens.join(" ")
+  declaration = parser.parse(style).declarations[0]
+  feature = feature_with(terms.attributes)
+  for zoom in 0..=22 {
+    expected: Text? = match term.value_if_any(zoom) {
+      some(:text(text)) => "\"{text}\""
+      some(known) if setting.allows(known) => terms.written(known)
+      else => none
+    }
+
+    expect (style, declaration.value(feature, zoom)) == (style, expected)
+  }
 }

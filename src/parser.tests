@@ -1,5 +1,7 @@
 import ./features { Feature }
 import ./helpers { show_mistake }
+import ./layouts { lay_out }
+import ./samples { draw_sample }
 
 fn mistake(text: Str) -> Text {
   _ = parse(text) catch e { return show_mistake(e, text) }
@@ -87,4 +89,16 @@ test "conditions on attributes rule out no zoom" {
 test "a rounding error doesn't put a value out of range" {
   expect value_of("width: 0.3 - 0.1 * 3") == "0"
   expect value_of("z-index: 0.1 * 3 * 10") == "3"
+}
+
+test "a valid stylesheet loads, with values at just the zooms that each rule allows" (seed: u64) {
+  var sample = draw_sample(seed)
+  sheet = parse(lay_out(edit sample.writer.rng, sample.writer.tokens).text)
+  feature = Feature { id: "1", layer: "road", attributes: Map() }
+  expect sheet.declarations.map(
+    each => (each.property.word, List.filled_by(23, zoom => each.value(feature, zoom) is not none))
+  )
+    == sample.sites.map(
+      site => (site.setting.word, List.filled_by(23, zoom => site.zooms.has(zoom)))
+    )
 }

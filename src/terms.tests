@@ -148,6 +148,8 @@ fn readings(sort: Sort) -> List<(Text, Known?)> {
   }
 }
 
+pub fn is_reading(token: Str) -> Bool { token.cut('(') is ("text" | "number" | "color", some(_)) }
+
 pub fn is_missing(token: Str) -> Bool { token.ends_with("(gone)") }
 
 // The token reads an attribute that's there, but can't be read that way.

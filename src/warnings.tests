@@ -1,5 +1,9 @@
+import random
 import ./features
+import ./helpers { feature_with }
 import ./parser
+import ./samples { Setting }
+import ./terms { Writer }
 
 const roads = `
   [{"id": "A", "layer": "road", "attributes": {"lanes": 2, "name": "Ring"}},
@@ -66,4 +70,28 @@ test "the earliest feature comes before the lowest zoom, even if its group comes
 
   expect find_earliest(sheet, mixed, profiles.lookalikes(sheet, mixed), [true])[0]
     == Scene { feature: 1, zoom: 21 }
+}
+
+test "a lost value gets a warning, unless a missing attribute may be all that's wrong" (seed: u64) {
+  var writer = Writer { rng: random.new(seed), slips: 0.0, reads: true }
+  feature = feature_with(terms.attributes)
+  for _ in 0..10 {
+    setting = writer.pick(Setting.all)
+    writer.tokens.clear()
+    term = writer.term(setting.sort, writer.rng.between(1, 3))
+    if not writer.tokens.any(token => terms.is_reading(token)) { continue }
+
+    style = "* \{ {setting.word}: {writer.tokens.join(" ")} }"
+    sheet = parser.parse(style)
+    lacks_one = writer.tokens.any(token => terms.is_missing(token))
+    has_unreadable = writer.tokens.any(token => terms.is_unreadable(token))
+    for zoom in 0..=22 {
+      is_counted = match term.value_if_any(zoom) {
+        some(known) => not setting.allows(known)
+        none => has_unreadable or not lacks_one
+      }
+
+      expect (style, tally(sheet, [feature], zoom)[0].count) == (style, Int(is_counted))
+    }
+  }
 }
