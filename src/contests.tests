@@ -15,13 +15,15 @@ test "a run of declarations that agree can go together, if the last one stays" {
   expect chosen(["0", "1 0", "2 1 0"], "0 1 2") == "1 2"
 }
 
-test "of two that can't both go, the earlier one does" {
+test "of two declarations that can't both be deleted, the earlier is chosen" {
   expect chosen(["1 0", "2 1 0!"], "1 2") == "1"
   expect chosen(["2 0", "1 2 0!"], "1 2") == "1"
 }
 
-test "one that can only go after a later one is tried again" {
+test "a declaration that can only be deleted after a later one is tried again" {
   expect chosen(["1 2! 0", "2 0", "3"], "1 2 3") == "1 2"
 }
 
-test "two that can only go together do" { expect chosen(["1 2! 0", "2 1! 0"], "1 2") == "1 2" }
+test "two declarations that can only be deleted together are both chosen" {
+  expect chosen(["1 2! 0", "2 1! 0"], "1 2") == "1 2"
+}

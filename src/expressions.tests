@@ -26,7 +26,7 @@ test "arithmetic has the usual precedence, and goes from left to right" {
   expect at(4, "zoom /* a */ / // b\n 2") == "2"
 }
 
-test "comparisons" {
+test "each comparison of two numbers gives true or false" {
   expect Comparison.all.map(each => at(4, "zoom + 1 {each.symbol} 5")).join(" ")
     == "true false true true false false"
   expect Comparison.all.map(each => at(4, "zoom {each.symbol} 4.5")).join(" ")
@@ -47,7 +47,7 @@ test "a value error points to the operator" {
     == "* zoom <- value error: this has no finite value at zoom 9"
 }
 
-test "syntax errors" {
+test "a syntax error in an expression has its place and its message" {
   expect at(0, "(1 + 2;") == "; <- syntax error: expected `)`, but found `;`"
   expect at(0, "1 + * 2") == "* 2 <- syntax error: expected a value, but found `*`"
   expect at(0, "(1 /* 2)") == "/* 2) <- syntax error: this comment is never closed"
@@ -60,7 +60,7 @@ test "an expression can be very long, but not very deep" {
     == "1 <- syntax error: an expression can't be nested more than 200 deep"
 }
 
-test "functions of numbers" {
+test "`min`, `max`, `pow` and `round` give the usual values" {
   expect at(3, "min(zoom, 5) * 10 + max(zoom, 5)") == "35"
   expect at(8, "min(zoom, 5) * 10 + max(zoom, 5)") == "58"
   expect at(3, "pow(2, zoom)") == "8"
@@ -111,7 +111,7 @@ test "`first` takes two or more of one type, and hides no mistake" {
     == "red) <- type error: to match its first argument, `first` needs a number, but this is a color"
 }
 
-test "mistakes in calls" {
+test "a call with the wrong name or arguments is refused" {
   expect at(0, "1 + min(1)") == "min(1) <- type error: `min` takes 2 arguments, but has 1"
   expect at(0, "max(1, red)") == "red) <- type error: `max` needs a number, but this is a color"
   expect at(0, "sin(1)").starts_with("sin(1) <- syntax error: `sin` isn't a function. The")
@@ -153,7 +153,7 @@ test "a smooth curve never turns back between two stops" (
   expect F64(low) <= before <= here <= F64(Int(low) + rise)
 }
 
-test "mistakes in curves" {
+test "a curve with bad stops or a bad base is refused" {
   expect at(0, "linear(5: 1, 5: 2)")
     == "5: 2) <- value error: stops must go up in zoom, but this one follows 5"
   expect at(0, "step(23: 1)")

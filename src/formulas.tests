@@ -89,7 +89,7 @@ test "a curve or a number that's written wrongly is a mistake, even if an attrib
     .starts_with("0: 1), number(two))) <- value error")
 }
 
-test "its syntax and its types are still checked" {
+test "a value that reads an attribute has its syntax and its types checked" {
   expect mistake("width: step(5: number(two), 6: red)").starts_with("red) <- type error")
   expect mistake("label: exponential(2, 0: text(two))").starts_with("text(two)) <- type error")
   expect mistake(`width: step(0: number(two), "5": 1)`).starts_with(`"5": 1) <- type error`)

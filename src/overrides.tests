@@ -32,7 +32,7 @@ test "several declarations can override one between them" {
     == "overridden needed needed"
 }
 
-test "one win is enough, at any zoom" {
+test "one win at any zoom keeps a declaration from being overridden" {
   zoom = each(0..=max_zoom)
   expect verdicts("* \{ width: 1 } [zoom != {zoom}], [kind = \"motorway\"] \{ width: 2 }")
     == "needed needed"

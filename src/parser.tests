@@ -26,7 +26,7 @@ test "rules can nest to any depth" {
   expect parse("*\{".repeat(50_000) + "}".repeat(50_000)).rules.size == 50_000
 }
 
-test "each kind of literal" {
+test "each kind of literal is read as a value" {
   expect value_of("width: 1.50") == "1.5"
   expect value_of("color: #F80") == "#ff8800"
   expect value_of("color: #ff880080") == "#ff880080"
@@ -36,7 +36,7 @@ test "each kind of literal" {
   expect value_of("visible: false") == "false"
 }
 
-test "syntax errors" {
+test "a syntax error in a rule has its place and its message" {
   expect mistake(`#a { #b {}`) == "\{ #b \{} <- syntax error: this `\{` is never closed"
   expect mistake(`#a width`) == "width <- syntax error: expected `\{`, but found `width`"
   expect mistake(`* { width 1 }`) == "1 } <- syntax error: expected `:`, but found `1`"
@@ -53,7 +53,7 @@ test "syntax errors" {
     == "round } <- syntax error: `round` isn't a color's name. Text needs double quotes"
 }
 
-test "type and value errors" {
+test "a value of the wrong type or range for its property is refused" {
   expect mistake(`* { width: red }`)
     == "red } <- type error: width needs a number, but this is a color"
   expect mistake(`* { color: "red" }`)

@@ -30,7 +30,7 @@ test "a number can be a string of digits, with a sign and a point" {
   expect reading(:number, `"-0"`) == "0"
 }
 
-test "nothing else is a number" {
+test "a boolean, or a string that isn't plain digits, can't be read as a number" {
   for text in ["", "-", "--2", "+2", "2.", ".5", "-.5", "1.2.3", "1e3", " 2", "2;3", "3 m", "٣"] {
     expect reading(:number, "\"{text}\"") is none
   }

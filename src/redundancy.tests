@@ -37,13 +37,13 @@ test "nothing is repeated where there's no runner-up" {
   expect found(`[!ref], [lanes = 2] { width: 1 } #road[ref] { width: 1 }`) == []
 }
 
-test "one different value is enough, at any zoom" {
+test "one different value at any zoom keeps a declaration from being redundant" {
   zoom = each(0..=max_zoom)
   expect found("* \{ width: 1 } [ref] \{ width: if(zoom = {zoom}, 2, 1) }") == []
   expect found("* \{ width: 1 } [ref][zoom != {zoom}] \{ width: if(zoom = {zoom}, 2, 1) }") == [1]
 }
 
-test "one different value is enough, for a feature that looks like an earlier one" {
+test "one different value for a later lookalike keeps a declaration from being redundant" {
   expect found(`* { width: 2; width: number(lanes) }`) == []
   expect found(`* { width: number(lanes) } [ref][zoom > 0] { width: 2 }`) == []
   expect found(`* { width: 2; width: min(2, number(lanes)) }`) == [1]
@@ -69,7 +69,7 @@ test "a declaration that only repeats an overridden one is left out, since both 
   expect found(`* { width: 1; width: 1 } [ref] { width: 1 }`) == [2]
 }
 
-test "it's listed if what's left gives the same value, for every lookalike" {
+test "a repeat of an overridden declaration is listed if what's left agrees for every lookalike" {
   expect found(`* { width: 1 } [ref] { width: 2; width: 1; width: 1 }`) == [3]
   expect found(`* { width: min(2, number(lanes)) } [ref][zoom > 0] { width: 2; width: 2 }`) == [2]
   expect found(`* { width: number(lanes) } [ref][zoom > 0] { width: 2; width: 2 }`) == []

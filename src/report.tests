@@ -483,7 +483,10 @@ test "check --redundant agrees with the model, and what it lists can be deleted"
 }
 
 // Short selectors, one property and few kinds of value make declarations fall back on each other.
-test "the same holds where many declarations repeat each other" (drawn: [Thing; 4], seed: u64) {
+test "check --redundant agrees with the model where many declarations repeat each other" (
+  drawn: [Thing; 4],
+  seed: u64,
+) {
   // Each thing comes after a twin that fits the same selectors, and whose span is 2.
   things = drawn.map(thing => Thing { ..thing, span: :known(2) }) + drawn
   var rng = random.new(seed), steps = List<Step>()

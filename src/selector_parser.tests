@@ -10,7 +10,7 @@ fn mistake(text: Str) -> Text {
   "no mistake"
 }
 
-test "each kind of selector" {
+test "each kind of selector is read as its conditions" {
   expect conditions(`*, #main-road, #"rivière\u0021"`)
     == [[], [:layer("main-road")], [:layer("rivière!")]]
   expect conditions(`#a [zoom>=3] /* note */ [name][!"addr:city"]`) == [
@@ -31,7 +31,7 @@ test "each kind of selector" {
   ]
 }
 
-test "syntax errors" {
+test "a syntax error in a selector has its place and its message" {
   expect mistake("road")
     == "road <- syntax error: expected a selector, such as #road or [zoom > 5], but found `road`"
   expect mistake("#") == " <- syntax error: expected a layer's name, but found the end of the file"
@@ -45,7 +45,7 @@ test "syntax errors" {
   expect mistake("#\"a\n\"") == "\"a\n\" <- syntax error: this string is never closed"
 }
 
-test "bad numbers and strings" {
+test "a badly written number or string in a selector is refused" {
   number = each("2px", "01", "1.", "1.2.3", "1e5", "-", "50%")
   expect mistake("[a = {number}]")
     == "{number}] <- syntax error: write a number like 12 or 0.5, with no unit or leading zero"
@@ -55,7 +55,7 @@ test "bad numbers and strings" {
     == "{string} <- syntax error: this string has an invalid escape or a control character"
 }
 
-test "type and value errors" {
+test "a condition with a constant of the wrong type, or a bad zoom level, is refused" {
   expect mistake(`[a < "b"]`) == "\"b\"] <- type error: `<` needs a number"
   expect mistake(`[zoom = "3"]`) == `"3"] <- type error: a zoom level is a number, but this is text`
 

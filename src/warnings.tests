@@ -28,7 +28,7 @@ test "a declaration counts only where it would have won" {
   expect counts(`#rail { width: number(lanes) } * { dash: number(lanes); width: 1 }`) == [0, 2, 0]
 }
 
-test "one that has no value doesn't hide another" {
+test "a declaration with no value doesn't hide the warning for one below it" {
   expect counts(`* { width: number(lanes); width: number(lanes) - 3 }`) == [2, 3]
 }
 
@@ -45,7 +45,7 @@ test "a result that's out of range counts, whatever is missing" {
   expect counts(`* { width: first(number(gone), -1) }`) == [4]
 }
 
-test "any other value error counts only if no attribute is missing" {
+test "an error in arithmetic counts in a warning only if no attribute is missing" {
   expect counts(`[name] { width: number(lanes) / 0 }`) == [2]
   expect counts(`[name] { width: first(number(lanes) / 0, number(gone)) }`) == [0]
 }
