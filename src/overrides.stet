@@ -2,12 +2,10 @@
 import ./cascade { Winner, is_drawn_as, matches, wins }
 import ./features { Feature }
 import ./profiles { Groups, Profile, are_groups, describes }
+import ./scenes { Scene }
 import ./selectors { Rank, too_many_conditions }
 import ./stylesheet { Declaration, Stylesheet, holds }
 import ./zooms { Zoom, max_zoom }
-
-// One feature, by its index, at one zoom.
-pub data Scene { feature: Size, zoom: Zoom }
 
 // A scene that a declaration matches with this rank, and what wins there instead.
 pub data Loss { scene: Scene, rank: Rank, winner: Winner }

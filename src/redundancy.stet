@@ -4,9 +4,10 @@ part redundancy_proofs
 import ./cascade { are_standings, beats, is_drawn_as, matches, wins }
 import ./contests { Contest, Entrant, is_unchanged, is_well_formed }
 import ./features { Feature }
-import ./overrides { Scene, Verdict, ever_wins }
+import ./overrides { Verdict, ever_wins }
 import ./profiles { Groups, Profile, are_groups, is_group }
 import ./properties { Property }
+import ./scenes { Scene }
 import ./selectors { too_many_conditions }
 import ./stylesheet { Declaration, Stylesheet, holds }
 import ./zooms { Zoom, max_zoom }

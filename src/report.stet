@@ -1,10 +1,11 @@
 // What the commands print.
 import ./cascade
 import ./features { Feature }
-import ./overrides { Loss, Scene, Verdict, ever_matches, ever_wins }
+import ./overrides { Loss, Verdict, ever_matches, ever_wins }
 import ./profiles
 import ./properties { Property }
 import ./redundancy { Repeat, is_redundant, keeps_every_value }
+import ./scenes { Scene }
 import ./selectors { too_many_conditions }
 import ./source { Place, SourceFile, column_at, line_at }
 import ./stylesheet { Declaration, Stylesheet, holds, points_into }

@@ -2,8 +2,8 @@
 import ./cascade { Outcome, is_outcome, is_unbeaten }
 import ./features { Feature }
 import ./formulas { is_to_blame }
-import ./overrides { Scene }
 import ./profiles { Groups, Profile, are_groups, is_group }
+import ./scenes { Scene }
 import ./stylesheet { Declaration, Stylesheet, is_defined }
 import ./zooms { Zoom, max_zoom }
 
