@@ -42,7 +42,12 @@ spec fn are_justified(verdicts: [Verdict], sheet: Stylesheet, features: [Feature
 }
 
 // No verdict overlooks a match or a win for this feature at this zoom.
-spec fn covers(verdicts: [Verdict], sheet: Stylesheet, feature: Feature, zoom: Zoom) -> Bool {
+spec fn is_accounted_for(
+  verdicts: [Verdict],
+  sheet: Stylesheet,
+  feature: Feature,
+  zoom: Zoom,
+) -> Bool {
   verdicts.size == sheet.declarations.size and every index, declaration in sheet.declarations {
     (not matches(sheet, declaration, feature, zoom) or verdicts[index] is not :unmatched)
       and (not wins(sheet, declaration, feature, zoom) or verdicts[index] is :needed(_))
@@ -80,23 +85,30 @@ pub fn judge(sheet: Stylesheet, features: [Feature], groups: Groups) -> List<Ver
     invariant are_justified(verdicts, sheet, features)
     invariant every seen, members in groups {
       _rest.has(seen) or every index in members {
-        every zoom in 0..=max_zoom { covers(verdicts, sheet, features[index], zoom) }
+        every zoom in 0..=max_zoom { is_accounted_for(verdicts, sheet, features[index], zoom) }
       }
     }
 
     // The rest of the group look just like its first feature, and so have nothing to add.
     observe_feature(edit verdicts, sheet, features, group[0])
     prove every index in group {
-      every zoom in 0..=max_zoom { covers(verdicts, sheet, features[index], zoom) }
+      every zoom in 0..=max_zoom { is_accounted_for(verdicts, sheet, features[index], zoom) }
     } by {
-      covers_lookalike(verdicts, sheet, profile, features[group[0]], features[index], zoom)
+      lookalike_is_accounted_for(
+        verdicts,
+        sheet,
+        profile,
+        features[group[0]],
+        features[index],
+        zoom,
+      )
     }
   }
 
   verdicts
 }
 
-proof fn covers_lookalike(
+proof fn lookalike_is_accounted_for(
   verdicts: [Verdict],
   sheet: Stylesheet,
   profile: Profile,
@@ -106,8 +118,8 @@ proof fn covers_lookalike(
 ) {
   require describes(profile, sheet, a)
   require describes(profile, sheet, b)
-  require covers(verdicts, sheet, a, zoom)
-  claim covers(verdicts, sheet, b, zoom)
+  require is_accounted_for(verdicts, sheet, a, zoom)
+  claim is_accounted_for(verdicts, sheet, b, zoom)
 
   prove every index, declaration in sheet.declarations {
     matches(sheet, declaration, a, zoom) == matches(sheet, declaration, b, zoom)
@@ -125,7 +137,7 @@ fn observe_feature(
 ) {
   proved require index < features.size and are_justified(verdicts, sheet, features)
   claim are_justified(verdicts, sheet, features) and only_rise(old verdicts, verdicts)
-  claim every zoom in 0..=max_zoom { covers(verdicts, sheet, features[index], zoom) }
+  claim every zoom in 0..=max_zoom { is_accounted_for(verdicts, sheet, features[index], zoom) }
 
   for zoom in 0..=max_zoom {
     observe(edit verdicts, sheet, features, Scene { feature: index, zoom })
@@ -135,7 +147,7 @@ fn observe_feature(
 fn observe(edit verdicts: List<Verdict>, sheet: Stylesheet, features: [Feature], scene: Scene) {
   proved require scene.feature < features.size and are_justified(verdicts, sheet, features)
   claim are_justified(verdicts, sheet, features) and only_rise(old verdicts, verdicts)
-  claim covers(verdicts, sheet, features[scene.feature], scene.zoom)
+  claim is_accounted_for(verdicts, sheet, features[scene.feature], scene.zoom)
 
   outcome = cascade.run(sheet, features[scene.feature], scene.zoom)
   for index, declaration in sheet.declarations {

@@ -105,7 +105,12 @@ type Evidence = no_win | repeats(Repeat) | differs
 // `contests` has one for each win that was a repeat, though many wins give the same one.
 data Survey { evidence: List<Evidence>, contests: Set<Contest> }
 
-pub spec fn mark_the_winners(verdicts: [Verdict], sheet: Stylesheet, features: [Feature]) -> Bool {
+// A verdict is `needed` exactly if its declaration wins somewhere.
+pub spec fn are_right_about_winners(
+  verdicts: [Verdict],
+  sheet: Stylesheet,
+  features: [Feature],
+) -> Bool {
   verdicts.size == sheet.declarations.size and every index, declaration in sheet.declarations {
     (verdicts[index] is :needed(_)) == ever_wins(sheet, declaration, features)
   }
@@ -120,7 +125,7 @@ pub fn find(
   verdicts: [Verdict],
 ) -> List<Repeat?> {
   proved require are_groups(groups, sheet, features)
-  proved require mark_the_winners(verdicts, sheet, features)
+  proved require are_right_about_winners(verdicts, sheet, features)
   claim result.size == sheet.declarations.size
   claim every index, declaration in sheet.declarations {
     if result[index] is some(repeat) {
@@ -170,10 +175,10 @@ fn take_survey(
   verdicts: [Verdict],
 ) -> Survey {
   proved require are_groups(groups, sheet, features)
-  proved require mark_the_winners(verdicts, sheet, features)
+  proved require are_right_about_winners(verdicts, sheet, features)
   claim is_sound(result, sheet, features)
   claim every feature in features {
-    every zoom in 0..=max_zoom { covers(result, sheet, verdicts, feature, zoom) }
+    every zoom in 0..=max_zoom { are_winners_settled(result, sheet, verdicts, feature, zoom) }
   }
 
   var survey = Survey { evidence: List.filled(verdicts.size, Evidence.no_win), contests: Set() }
@@ -181,7 +186,9 @@ fn take_survey(
     invariant is_sound(survey, sheet, features)
     invariant every seen, members in groups {
       _rest.has(seen) or every index in members {
-        every zoom in 0..=max_zoom { covers(survey, sheet, verdicts, features[index], zoom) }
+        every zoom in 0..=max_zoom {
+          are_winners_settled(survey, sheet, verdicts, features[index], zoom)
+        }
       }
     }
 
@@ -199,17 +206,21 @@ fn observe_group(
   profile: Profile,
   group: [Size],
 ) {
-  proved require mark_the_winners(verdicts, sheet, features)
+  proved require are_right_about_winners(verdicts, sheet, features)
     and is_group(profile, group, sheet, features)
   proved require is_sound(survey, sheet, features)
   claim is_sound(survey, sheet, features) and only_grows(old survey, survey)
   claim every index in group {
-    every zoom in 0..=max_zoom { covers(survey, sheet, verdicts, features[index], zoom) }
+    every zoom in 0..=max_zoom {
+      are_winners_settled(survey, sheet, verdicts, features[index], zoom)
+    }
   }
 
   for zoom in 0..max_zoom + 1 {
     invariant every index in group {
-      every done in 0..zoom { covers(survey, sheet, verdicts, features[index], done) }
+      every done in 0..zoom {
+        are_winners_settled(survey, sheet, verdicts, features[index], done)
+      }
     }
 
     observe(edit survey, sheet, features, verdicts, profile, group, zoom)
@@ -226,11 +237,13 @@ fn observe(
   group: [Size],
   zoom: Zoom,
 ) {
-  proved require mark_the_winners(verdicts, sheet, features)
+  proved require are_right_about_winners(verdicts, sheet, features)
     and is_group(profile, group, sheet, features)
   proved require is_sound(survey, sheet, features)
   claim is_sound(survey, sheet, features) and only_grows(old survey, survey)
-  claim every index in group { covers(survey, sheet, verdicts, features[index], zoom) }
+  claim every index in group {
+    are_winners_settled(survey, sheet, verdicts, features[index], zoom)
+  }
 
   first = features[group[0]]
   outcome = cascade.run(sheet, first, zoom)
@@ -285,7 +298,8 @@ fn compare_values(
   zoom: Zoom,
   order: [Size],
 ) {
-  proved require mark_the_winners(verdicts, sheet, features) and is_sound(survey, sheet, features)
+  proved require are_right_about_winners(verdicts, sheet, features)
+    and is_sound(survey, sheet, features)
   proved require group.size > 0 and order.size > 0 and order[0] < sheet.declarations.size
   proved require every index in group {
     index < features.size

@@ -124,7 +124,7 @@ spec fn is_settled(
         }))
 }
 
-spec fn covers(
+spec fn are_winners_settled(
   survey: Survey,
   sheet: Stylesheet,
   verdicts: [Verdict],
@@ -239,7 +239,7 @@ proof fn settled_has_heir(
   feature: Feature,
   zoom: Zoom,
 ) {
-  require mark_the_winners(verdicts, sheet, features)
+  require are_right_about_winners(verdicts, sheet, features)
     and is_settled(survey, sheet, verdicts, winner, feature, zoom)
   require wins(sheet, sheet.declarations[winner], feature, zoom)
     and ever_wins(sheet, sheet.declarations[winner], features)

@@ -117,7 +117,7 @@ proof fn ahead_misses_win(
 }
 
 // If the feature at this position counts at any zoom, `found` is that scene or an earlier one.
-spec fn covers(
+spec fn is_searched(
   found: Scene?,
   sheet: Stylesheet,
   declaration: Declaration,
@@ -140,7 +140,7 @@ spec fn is_justified(
   features: [Feature],
 ) -> Bool {
   scene = found else return true
-  covers(found, sheet, declaration, features, scene.feature)
+  is_searched(found, sheet, declaration, features, scene.feature)
     and counts_against(sheet, declaration, features[scene.feature], scene.zoom)
 }
 
@@ -152,8 +152,9 @@ pub spec fn is_earliest(
   declaration: Declaration,
   features: [Feature],
 ) -> Bool {
-  is_justified(found, sheet, declaration, features)
-    and every position in 0..features.size { covers(found, sheet, declaration, features, position) }
+  is_justified(found, sheet, declaration, features) and every position in 0..features.size {
+    is_searched(found, sheet, declaration, features, position)
+  }
 }
 
 spec fn is_no_later(after: Scene?, before: Scene?) -> Bool {
@@ -182,7 +183,7 @@ pub fn find_earliest(
   for profile, group in groups {
     invariant are_justified(scenes, sheet, features)
     invariant every seen, members in groups {
-      _rest.has(seen) or cover_group(scenes, sheet, features, wanted, members)
+      _rest.has(seen) or is_group_searched(scenes, sheet, features, wanted, members)
     }
 
     search_group(edit scenes, sheet, features, wanted, profile, group)
@@ -197,7 +198,7 @@ spec fn are_justified(scenes: [Scene?], sheet: Stylesheet, features: [Feature]) 
   }
 }
 
-spec fn cover_group(
+spec fn is_group_searched(
   scenes: [Scene?],
   sheet: Stylesheet,
   features: [Feature],
@@ -206,7 +207,9 @@ spec fn cover_group(
 ) -> Bool {
   scenes.size == sheet.declarations.size and every index, declaration in sheet.declarations {
     if wanted.get(index) == true {
-      every member in group { covers(scenes[index], sheet, declaration, features, member) }
+      every member in group {
+        is_searched(scenes[index], sheet, declaration, features, member)
+      }
     }
   }
 }
@@ -223,7 +226,7 @@ fn search_group(
   proved require is_group(profile, group, sheet, features) and wanted.size == scenes.size
   proved require are_justified(scenes, sheet, features)
   claim are_justified(scenes, sheet, features)
-    and cover_group(scenes, sheet, features, wanted, group)
+    and is_group_searched(scenes, sheet, features, wanted, group)
   claim every index, found in scenes { is_no_later(found, (old scenes)[index]) }
 
   lacking = profile.formulas.filter(((index, has_value)) => wanted[index] and has_value.has(false))
@@ -248,7 +251,7 @@ fn search_group(
     invariant every each, found in scenes { is_no_later(found, (old scenes)[each]) }
     invariant every entry in lacking[..done] {
       every member in group {
-        covers(scenes[entry.0], sheet, sheet.declarations[entry.0], features, member)
+        is_searched(scenes[entry.0], sheet, sheet.declarations[entry.0], features, member)
       }
     }
 
@@ -286,13 +289,13 @@ fn search_members(
   }
 
   claim is_justified(found, sheet, declaration, features) and is_no_later(found, old found)
-  claim every member in group { covers(found, sheet, declaration, features, member) }
+  claim every member in group { is_searched(found, sheet, declaration, features, member) }
 
   :formula(formula) = sheet.declarations[index].definition else return
   for done, member in group {
     invariant is_justified(found, sheet, declaration, features) and is_no_later(found, old found)
     invariant every earlier in group[..done] {
-      covers(found, sheet, declaration, features, earlier)
+      is_searched(found, sheet, declaration, features, earlier)
     }
 
     if found is some(scene) and scene.feature <= member { continue }
