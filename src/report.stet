@@ -1,4 +1,5 @@
 // What the commands print.
+import ./bad_data { find_earliest, is_earliest }
 import ./cascade
 import ./features { Feature }
 import ./overrides { Loss, Verdict, ever_matches, ever_wins }
@@ -10,7 +11,7 @@ import ./selectors { too_many_conditions }
 import ./source { Place, SourceFile, column_at, line_at }
 import ./stylesheet { Declaration, Stylesheet, holds, points_into }
 import ./values { quoted }
-import ./warnings { is_earliest }
+import ./warnings
 import ./zooms { Zoom }
 
 // Returns a line that names the feature, and an indented one for each property that's set.
@@ -180,7 +181,7 @@ pub fn findings(
     listed[index] == has_entry(sheet, declaration, features, lists_unmatched, repeats)
   }
 
-  bad_data = warnings.find_earliest(sheet, features, groups, listed)
+  bad_data = find_earliest(sheet, features, groups, listed)
   places = source.places(file.text, sheet.declarations.map(declaration => declaration.offset))
   var entries = List<Text>()
   for index, declaration in sheet.declarations {

@@ -59,19 +59,6 @@ test "only the zoom that's asked for counts" {
     == [0, 2, 3]
 }
 
-test "the earliest feature comes before the lowest zoom, even if its group comes later" {
-  sheet = parser.parse(`* { width: number(lanes) - zoom }`)
-  mixed = features.parse(`
-    [{"id": 0, "layer": "road"},
-     {"id": 1, "layer": "road", "attributes": {"lanes": 20}},
-     {"id": 2, "layer": "road", "attributes": {"lanes": "2;3"}},
-     {"id": 3, "layer": "road", "attributes": {"lanes": 5}}]
-    `)
-
-  expect find_earliest(sheet, mixed, profiles.lookalikes(sheet, mixed), [true])[0]
-    == Scene { feature: 1, zoom: 21 }
-}
-
 test "a lost value gets a warning, unless a missing attribute may be all that's wrong" (seed: u64) {
   var writer = Writer { rng: random.new(seed), slips: 0.0, reads: true }
   feature = feature_with(terms.attributes)
