@@ -3,6 +3,7 @@ import cli
 import io
 import printf
 import ./features { Feature }
+import ./findings { Extras }
 import ./parser
 import ./report
 import ./source { SourceFile }
@@ -86,13 +87,15 @@ fn run(command: Command) -> u8 {
     :check(stylesheet_file, features_file, options) => {
       (file, sheet) = load_stylesheet(stylesheet_file)
       all_features = load_features(features_file)
-      findings = report.findings(file, sheet, all_features, options.unmatched, options.redundant)
+      extras = Extras { unmatched: options.unmatched, redundant: options.redundant }
+      found = findings.gather(sheet, all_features, extras)
+      entries = report.entries(file, sheet, all_features, found.listed)
       io.with_stdout(add => {
-        for entry in findings.entries { add(entry) }
-        add(findings.summary)
+        for entry in entries { add(entry) }
+        add(report.summary(found.counts))
       })
 
-      if findings.entries.is_empty() { 0 } else { exit_findings }
+      if entries.is_empty() { 0 } else { exit_findings }
     }
   }
 }

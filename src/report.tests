@@ -2,6 +2,7 @@
 // multiplies nested selectors out, and calls none of the program's code.
 import random
 import ./features { parse }
+import ./findings { Extras }
 import ./layouts { Layout, lay_out, one_of }
 import ./parser
 
@@ -314,15 +315,9 @@ fn Model.drawn_without(self, winners: [Written], pieces: [Int], things: [Thing])
 }
 
 // Returns all that `check` should print.
-fn Model.report(
-  self,
-  things: [Thing],
-  places: [Text],
-  lists_unmatched: Bool,
-  lists_redundant: Bool = false,
-) -> Text {
+fn Model.report(self, things: [Thing], places: [Text], extras: Extras) -> Text {
   fates = @fates(things, places)
-  redundant: List<Int> = if lists_redundant { @redundant(things, places) } else { [] }
+  redundant: List<Int> = if extras.redundant { @redundant(things, places) } else { [] }
   var text = "", overridden = 0, unmatched = 0
   for each in @written {
     (place, word) = (places[each.piece], each.setting.name)
@@ -334,7 +329,7 @@ fn Model.report(
       }
       none => {
         unmatched += 1
-        if lists_unmatched {
+        if extras.unmatched {
           text.add("s:{place}: unmatched: {word} matches no feature at any zoom\n")
           text.add(@caution(each, things))
         }
@@ -348,7 +343,7 @@ fn Model.report(
   }
 
   noun = if @written.size == 1 { "declaration" } else { "declarations" }
-  more: Text = if lists_redundant { ", {redundant.size} redundant" } else { "" }
+  more: Text = if extras.redundant { ", {redundant.size} redundant" } else { "" }
   "{text}{@written.size} {noun}: {overridden} overridden, {unmatched} unmatched{more}\n"
 }
 
@@ -366,14 +361,16 @@ fn really_drawn(style: Str, things: [Thing]) -> Text {
   text
 }
 
-fn really_found(
-  style: Str,
-  things: [Thing],
-  lists_unmatched: Bool,
-  lists_redundant: Bool = false,
-) -> Findings {
+data Printed { entries: List<Text>, summary: Text }
+
+fn really_found(style: Str, things: [Thing], extras: Extras) -> Printed {
   file = SourceFile { name: "s", text: style }
-  findings(file, parser.parse(style), read_things(things), lists_unmatched, lists_redundant)
+  (sheet, all_features) = (parser.parse(style), read_things(things))
+  found = findings.gather(sheet, all_features, extras)
+  Printed {
+    entries: entries(file, sheet, all_features, found.listed),
+    summary: summary(found.counts),
+  }
 }
 
 // Does what a user would: goes to each entry's line and column, and deletes up to the semicolon.
@@ -415,10 +412,9 @@ test "the warnings agree with the model" (
 test "check agrees with the model" (steps: List<Step>, things: List<Thing>, seed: u64) {
   model = build(steps)
   layout = model.laid_out(seed)
-  for lists_unmatched in [false, true] {
-    found = really_found(layout.text, things, lists_unmatched)
-    expect found.entries.join("") + found.summary
-      == model.report(things, layout.places, lists_unmatched)
+  for extras in [Extras {}, Extras { unmatched: true }] {
+    found = really_found(layout.text, things, extras)
+    expect found.entries.join("") + found.summary == model.report(things, layout.places, extras)
   }
 }
 
@@ -440,13 +436,14 @@ test "an entry says to check the data exactly when resolve warns about it at som
   var warned = List<Text>()
   for zoom in 0..=22 { warned += warning_lines(file, sheet, all_features, zoom) }
 
-  found = findings(file, sheet, all_features, true, true)
+  extras = Extras { unmatched: true, redundant: true }
+  found = really_found(layout.text, things, extras)
   for entry in found.entries {
     expect entry.contains("check the data first")
       == warned.any(line => line.cut(' ').0 == entry.cut(' ').0)
   }
 
-  expect found.entries.join("") + found.summary == model.report(things, layout.places, true, true)
+  expect found.entries.join("") + found.summary == model.report(things, layout.places, extras)
 }
 
 test "deleting what's at the reported places changes nothing, and leaves nothing to report" (
@@ -455,20 +452,26 @@ test "deleting what's at the reported places changes nothing, and leaves nothing
   seed: u64,
 ) {
   before = build(steps).laid_out(seed).text
-  for lists_unmatched in [false, true] {
-    after = delete_listed(before, really_found(before, things, lists_unmatched).entries)
+  for extras in [Extras {}, Extras { unmatched: true }] {
+    after = delete_listed(before, really_found(before, things, extras).entries)
     expect really_drawn(after, things) == really_drawn(before, things)
-    expect really_found(after, things, lists_unmatched).entries.is_empty()
+    expect really_found(after, things, extras).entries.is_empty()
   }
 }
 
 // Also deletes what's listed, as a user would.
-fn expect_redundant_as_modeled(steps: [Step], things: [Thing], seed: u64, lists_unmatched: Bool) {
+fn expect_redundant_as_modeled(
+  steps: [Step],
+  things: [Thing],
+  seed: u64,
+  lists_unmatched: Bool = false,
+) {
   model = build(steps, spread: 0)
   layout = model.laid_out(seed)
-  found = really_found(layout.text, things, lists_unmatched, lists_redundant: true)
+  extras = Extras { unmatched: lists_unmatched, redundant: true }
+  found = really_found(layout.text, things, extras)
   expect (layout.text, found.entries.join("") + found.summary)
-    == (layout.text, model.report(things, layout.places, lists_unmatched, lists_redundant: true))
+    == (layout.text, model.report(things, layout.places, extras))
   expect really_drawn(delete_listed(layout.text, found.entries), things)
     == really_drawn(layout.text, things)
 }
@@ -510,5 +513,5 @@ test "check --redundant agrees with the model where many declarations repeat eac
     if rng.chance(0.6) { steps.push(:close) }
   }
 
-  expect_redundant_as_modeled([Step.set_from(:width, sources[0])] + steps, things, seed, false)
+  expect_redundant_as_modeled([Step.set_from(:width, sources[0])] + steps, things, seed)
 }
