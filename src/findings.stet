@@ -1,14 +1,12 @@
 // Runs the analyses of `check`, and decides which declarations it lists.
 import ./bad_data { find_earliest, is_earliest }
-import ./cascade
 import ./features { Feature }
 import ./overrides { Loss, Verdict, ever_matches, ever_wins }
 import ./profiles
 import ./redundancy { Repeat, is_example, is_redundant, keeps_every_value }
 import ./scenes { Scene }
 import ./selectors { too_many_conditions }
-import ./stylesheet { Declaration, Stylesheet, holds }
-import ./zooms { Zoom }
+import ./stylesheet { Declaration, Stylesheet }
 
 // The kinds of declaration to list besides the overridden ones.
 pub data Extras { unmatched: Bool = false, redundant: Bool = false }
@@ -48,6 +46,7 @@ pub spec fn are_true(listed: [Finding?], sheet: Stylesheet, features: [Feature])
   }
 }
 
+// The example of each declaration that's listed as redundant, and none for the others.
 pub spec fn repeats_in(listed: [Finding?]) -> [Repeat?] {
   listed.map(found => if found?.reason is some(:redundant(repeat)) { repeat } else { none })
 }
@@ -65,6 +64,7 @@ pub fn gather(sheet: Stylesheet, features: [Feature], extras: Extras) -> Finding
     }
   }
 
+  // This is why the whole list can be deleted, as src/deleting.stet promises.
   claim keeps_every_value(sheet, features, repeats_in(result.listed))
   claim never panics except [too_many_conditions, "deep recursion"]
   claim terminates
@@ -104,71 +104,4 @@ fn count(verdicts: [Verdict], repeats: [Repeat?], extras: Extras) -> Counts {
     unmatched: verdicts.count(verdict => verdict is :unmatched),
     redundant: if extras.redundant { repeats.count(repeat => repeat is not none) } else { none },
   }
-}
-
-// It's listed as overridden or unmatched, which a declaration that wins anywhere never is.
-spec fn is_listed(
-  sheet: Stylesheet,
-  declaration: Declaration,
-  features: [Feature],
-  lists_unmatched: Bool,
-) -> Bool {
-  not ever_wins(sheet, declaration, features)
-    and (lists_unmatched or ever_matches(sheet, declaration, features))
-}
-
-// The harm that the list must never do: whichever of its declarations the user deletes, every
-// feature is drawn as before.
-pub proof fn listed_ones_can_be_deleted(
-  sheet: Stylesheet,
-  pruned: Stylesheet,
-  features: [Feature],
-  lists_unmatched: Bool,
-  feature: Feature,
-  zoom: Zoom,
-) {
-  require features.any(each => identical(each, feature)) and identical(pruned.rules, sheet.rules)
-  require every declaration in pruned.declarations { holds(sheet, declaration) }
-  require every declaration in sheet.declarations {
-    holds(pruned, declaration) or is_listed(sheet, declaration, features, lists_unmatched)
-  }
-
-  claim if cascade.resolve(sheet, feature, zoom) returns before
-      and cascade.resolve(pruned, feature, zoom) returns after {
-    after == before
-  }
-}
-
-// The same with the redundant ones, if the user deletes every declaration that has an entry.
-pub proof fn all_entries_can_be_deleted(
-  sheet: Stylesheet,
-  pruned: Stylesheet,
-  features: [Feature],
-  extras: Extras,
-  feature: Feature,
-  zoom: Zoom,
-) {
-  spec listed = gather(sheet, features, extras).listed
-
-  require features.any(each => identical(each, feature)) and identical(pruned.rules, sheet.rules)
-  require every declaration in pruned.declarations { holds(sheet, declaration) }
-  require every index, declaration in sheet.declarations {
-    holds(pruned, declaration) == (listed[index] is none)
-  }
-
-  claim if cascade.resolve(sheet, feature, zoom) returns before
-      and cascade.resolve(pruned, feature, zoom) returns after {
-    after == before
-  }
-
-  redundancy.heirs_draw_the_same(
-    sheet,
-    pruned,
-    features,
-    repeats_in(listed),
-    feature,
-    zoom,
-    cascade.resolve(sheet, feature, zoom),
-    cascade.resolve(pruned, feature, zoom),
-  )
 }

@@ -1,10 +1,10 @@
 // Finds the declarations that never win for a list of features.
-import ./cascade { Winner, is_drawn_as, matches, wins }
+import ./cascade { Winner, matches, wins }
 import ./features { Feature }
 import ./profiles { Groups, Profile, are_groups, describes }
 import ./scenes { Scene }
 import ./selectors { Rank, too_many_conditions }
-import ./stylesheet { Declaration, Stylesheet, holds }
+import ./stylesheet { Declaration, Stylesheet }
 import ./zooms { Zoom, max_zoom }
 
 // A scene that a declaration matches with this rank, and what wins there instead.
@@ -159,32 +159,5 @@ fn observe(edit verdicts: List<Verdict>, sheet: Stylesheet, features: [Feature],
     } else if verdicts[index] is :unmatched {
       verdicts[index] = :overridden(Loss { scene, rank, winner })
     }
-  }
-}
-
-// `pruned` is `sheet` with some or all of the reported declarations deleted, and nothing else.
-pub spec fn is_pruned(pruned: Stylesheet, sheet: Stylesheet, verdicts: [Verdict]) -> Bool {
-  identical(pruned.rules, sheet.rules)
-    and verdicts.size == sheet.declarations.size
-    and every declaration in pruned.declarations { holds(sheet, declaration) }
-    and every index, declaration in sheet.declarations {
-      if verdicts[index] is :needed(_) { holds(pruned, declaration) }
-    }
-}
-
-// This holds because each winner is kept, and deleting others can't give it a new rival.
-pub proof fn deleting_changes_nothing(
-  sheet: Stylesheet,
-  pruned: Stylesheet,
-  features: [Feature],
-  index: Size,
-  zoom: Zoom,
-) {
-  require index < features.size
-  claim if judge(sheet, features, profiles.lookalikes(sheet, features)) returns verdicts
-      and is_pruned(pruned, sheet, verdicts)
-      and cascade.resolve(sheet, features[index], zoom) returns before
-      and cascade.resolve(pruned, features[index], zoom) returns after {
-    after == before
   }
 }

@@ -44,11 +44,11 @@ pub spec fn is_redundant(sheet: Stylesheet, declaration: Declaration, features: 
   }
 }
 
-// It stays when everything that's listed is deleted.
-pub spec fn is_kept(sheet: Stylesheet, features: [Feature], listed: [Repeat?], index: Int) -> Bool {
+// It stays when the chosen redundant declarations are deleted, along with those that never win.
+pub spec fn is_kept(sheet: Stylesheet, features: [Feature], chosen: [Repeat?], index: Int) -> Bool {
   0 <= index < sheet.declarations.size
-    and index < listed.size
-    and listed[index] is none
+    and index < chosen.size
+    and chosen[index] is none
     and ever_wins(sheet, sheet.declarations[index], features)
 }
 
@@ -56,29 +56,29 @@ pub spec fn is_kept(sheet: Stylesheet, features: [Feature], listed: [Repeat?], i
 pub spec fn has_heir(
   sheet: Stylesheet,
   features: [Feature],
-  listed: [Repeat?],
+  chosen: [Repeat?],
   winner: Declaration,
   feature: Feature,
   zoom: Zoom,
 ) -> Bool {
   any index, heir in sheet.declarations {
-    is_kept(sheet, features, listed, index)
+    is_kept(sheet, features, chosen, index)
       and heir.property == winner.property
       and matches(sheet, heir, feature, zoom)
       and heir.value(feature, zoom) == winner.value(feature, zoom)
       and every position, other in sheet.declarations {
-        not (is_kept(sheet, features, listed, position)
+        not (is_kept(sheet, features, chosen, position)
           and beats(sheet.rules, other, heir, feature, zoom))
       }
   }
 }
 
-pub spec fn keeps_every_value(sheet: Stylesheet, features: [Feature], listed: [Repeat?]) -> Bool {
+pub spec fn keeps_every_value(sheet: Stylesheet, features: [Feature], chosen: [Repeat?]) -> Bool {
   every feature in features {
     every zoom in 0..=max_zoom {
       every winner in sheet.declarations {
         if wins(sheet, winner, feature, zoom) {
-          has_heir(sheet, features, listed, winner, feature, zoom)
+          has_heir(sheet, features, chosen, winner, feature, zoom)
         }
       }
     }
@@ -116,8 +116,8 @@ pub spec fn are_right_about_winners(
   }
 }
 
-// Returns an example for each declaration to list as redundant, and none for the others. They have
-// to be safe to delete along with those that never win, so a redundant one may be left out.
+// Chooses redundant declarations that are safe to delete along with those that never win, so some
+// may be left out. Returns an example for each one that's chosen, and none for the others.
 pub fn find(
   sheet: Stylesheet,
   features: [Feature],
@@ -141,10 +141,10 @@ pub fn find(
   survey = take_survey(sheet, features, groups, verdicts)
   candidates = survey.evidence.map(found => found is :repeats(_))
   all_contests = survey.contests.keys()
-  deleted = contests.choose_deletions(all_contests, candidates)
-  listed: List<Repeat?> = List.filled_by(
-    deleted.size,
-    index => if deleted[index] and survey.evidence[index] is :repeats(repeat) {
+  is_chosen = contests.choose_deletions(all_contests, candidates)
+  chosen: List<Repeat?> = List.filled_by(
+    is_chosen.size,
+    index => if is_chosen[index] and survey.evidence[index] is :repeats(repeat) {
       repeat
     } else {
       none
@@ -155,17 +155,17 @@ pub fn find(
     every zoom in 0..=max_zoom {
       every index, winner in sheet.declarations {
         if wins(sheet, winner, feature, zoom) {
-          has_heir(sheet, features, listed, winner, feature, zoom)
+          has_heir(sheet, features, chosen, winner, feature, zoom)
         }
       }
     }
   } by {
     if wins(sheet, winner, feature, zoom) {
-      settled_has_heir(survey, sheet, features, verdicts, deleted, listed, index, feature, zoom)
+      settled_has_heir(survey, sheet, features, verdicts, is_chosen, chosen, index, feature, zoom)
     }
   }
 
-  listed
+  chosen
 }
 
 fn take_survey(
@@ -321,7 +321,7 @@ fn compare_values(
 
   prove ever_wins(sheet, sheet.declarations[order[0]], features)
 
-  // One that never wins is listed anyway, so it can be the runner-up but can't be fallen back on.
+  // One that never wins will be deleted, so it can be the runner-up but can't be fallen back on.
   needed = order.filter(index => verdicts[index] is :needed(_))
   prove needed.size > 0 and needed[0] == order[0]
   prove every index in needed { index < sheet.declarations.size }

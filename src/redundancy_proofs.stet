@@ -233,8 +233,8 @@ proof fn settled_has_heir(
   sheet: Stylesheet,
   features: [Feature],
   verdicts: [Verdict],
-  deleted: [Bool],
-  listed: [Repeat?],
+  is_chosen: [Bool],
+  chosen: [Repeat?],
   winner: Size,
   feature: Feature,
   zoom: Zoom,
@@ -243,16 +243,16 @@ proof fn settled_has_heir(
     and is_settled(survey, sheet, verdicts, winner, feature, zoom)
   require wins(sheet, sheet.declarations[winner], feature, zoom)
     and ever_wins(sheet, sheet.declarations[winner], features)
-  require deleted.size == verdicts.size and listed.size == verdicts.size
-  require every index in 0..listed.size { (listed[index] is not none) == deleted[index] }
-  require not deleted[winner] or survey.evidence[winner] is :repeats(_)
-  require every contest in survey.contests { is_unchanged(contest, deleted) }
-  claim has_heir(sheet, features, listed, sheet.declarations[winner], feature, zoom)
+  require is_chosen.size == verdicts.size and chosen.size == verdicts.size
+  require every index in 0..chosen.size { (chosen[index] is not none) == is_chosen[index] }
+  require not is_chosen[winner] or survey.evidence[winner] is :repeats(_)
+  require every contest in survey.contests { is_unchanged(contest, is_chosen) }
+  claim has_heir(sheet, features, chosen, sheet.declarations[winner], feature, zoom)
 
-  prove deleted[winner] or is_kept(sheet, features, listed, winner)
+  prove is_chosen[winner] or is_kept(sheet, features, chosen, winner)
   prove every contest in survey.contests {
     if is_true_contest(contest, sheet, verdicts, winner, feature, zoom) {
-      has_heir(sheet, features, listed, sheet.declarations[winner], feature, zoom)
+      has_heir(sheet, features, chosen, sheet.declarations[winner], feature, zoom)
     }
   }
 }
@@ -261,7 +261,7 @@ pub proof fn heirs_draw_the_same(
   sheet: Stylesheet,
   pruned: Stylesheet,
   features: [Feature],
-  listed: [Repeat?],
+  chosen: [Repeat?],
   feature: Feature,
   zoom: Zoom,
   before: [Text?],
@@ -271,13 +271,13 @@ pub proof fn heirs_draw_the_same(
   require every declaration in pruned.declarations { holds(sheet, declaration) }
   require every index, declaration in sheet.declarations {
     if matches(sheet, declaration, feature, zoom) {
-      holds(pruned, declaration) == is_kept(sheet, features, listed, index)
+      holds(pruned, declaration) == is_kept(sheet, features, chosen, index)
     }
   }
 
   require every winner in sheet.declarations {
     if wins(sheet, winner, feature, zoom) {
-      has_heir(sheet, features, listed, winner, feature, zoom)
+      has_heir(sheet, features, chosen, winner, feature, zoom)
     }
   }
 
