@@ -74,19 +74,23 @@ spec fn heading(
   }
 }
 
-// There's one entry for each declaration that's listed, in order, and no other.
+// There's one entry for each of these declarations, in order, and no other.
 spec fn are_entries(
   entries: [Text],
-  listed: [Finding?],
+  indexes: [Int],
   file: SourceFile,
   sheet: Stylesheet,
   features: [Feature],
 ) -> Bool {
-  indexes = range_list(0, listed.size).filter(index => listed.get(index) is some(some(_)))
   entries.size == indexes.size and every position, index in indexes {
-    sheet.declarations.get(index) is some(declaration)
-      and heading(file, sheet, declaration, features).is_prefix_of(entries[position])
+    0 <= index < sheet.declarations.size
+      and heading(file, sheet, sheet.declarations[index], features).is_prefix_of(entries[position])
   }
+}
+
+// The indexes of those that are listed, among the first `count` declarations.
+spec fn listed_indexes(listed: [Finding?], count: Int) -> [Int] {
+  range_list(0, count).filter(index => 0 <= index < listed.size and listed[index] is not none)
 }
 
 // Returns the entries of `check`. Each is the lines about one declaration.
@@ -97,14 +101,14 @@ pub fn entries(
   listed: [Finding?],
 ) -> List<Text> {
   proved require points_into(sheet, file.text) and are_true(listed, sheet, features)
-  claim are_entries(result, listed, file, sheet, features)
-  claim never panics except [too_many_conditions, "deep recursion"]
+  claim are_entries(result, listed_indexes(listed, listed.size), file, sheet, features)
+  claim never panics
   claim terminates
 
   places = source.places(file.text, sheet.declarations.map(declaration => declaration.offset))
   var written = List<Text>()
   for index, declaration in sheet.declarations {
-    invariant are_entries(written, listed[..index], file, sheet, features)
+    invariant are_entries(written, listed_indexes(listed, index), file, sheet, features)
 
     finding = listed[index] else continue
     lines = match finding.reason {
@@ -141,6 +145,8 @@ fn redundant_entry(file_name: Str, place: Place, property: Property, example: St
 }
 
 fn loss_example(loss: Loss, features: [Feature], winner_place: Str) -> Text {
+  proved require loss.scene.feature < features.size
+
   reason = if loss.winner.rank == loss.rank {
     "comes later with the same rank, {loss.rank}"
   } else {
@@ -151,16 +157,22 @@ fn loss_example(loss: Loss, features: [Feature], winner_place: Str) -> Text {
 }
 
 fn repeat_example(repeat: Repeat, features: [Feature], runner_up_place: Str) -> Text {
+  proved require repeat.scene.feature < features.size
+
   "for {show_scene(repeat.scene, features)}, the one at {runner_up_place} also gives {repeat.value}"
 }
 
 // Returns the line that ends an entry if `resolve` would warn about its declaration.
 fn caution(bad_data: Scene?, features: [Feature]) -> Text {
+  proved require if bad_data is some(scene) { scene.feature < features.size }
+
   scene = bad_data else return ""
   "  check the data first: it would win for {show_scene(scene, features)}, but has no value there\n"
 }
 
 fn show_scene(scene: Scene, features: [Feature]) -> Text {
+  proved require scene.feature < features.size
+
   "{describe(features[scene.feature])} at zoom {scene.zoom}"
 }
 
