@@ -199,9 +199,15 @@ fn Expression.blendable_type(self, user: Str) -> Type {
   found
 }
 
-// Fails if there's no value. There's no feature when a declaration that reads no attribute is
-// loaded.
-pub fn Expression.evaluate(self, zoom: Zoom, feature: read Feature?) -> Value {
+// A value that reads no attribute is worked out as the stylesheet is loaded, and any other is
+// worked out for each feature that's drawn. Only attributes and `first` depend on the stage.
+pub type Stage = loading | drawing(read Feature)
+
+// An attribute is missing, or can't be read as asked. That's no mistake in the stylesheet.
+pub data NoValue {}
+
+// Fails with a Mistake for a value error, such as a division by zero, or else with NoValue.
+pub fn Expression.evaluate(self, zoom: Zoom, stage: Stage) -> Value {
   proved require type_of(self) is not none
   claim if succeeds { result.type_of() == type_of(self) }
   claim never panics except ["deep recursion"]
@@ -211,51 +217,43 @@ pub fn Expression.evaluate(self, zoom: Zoom, feature: read Feature?) -> Value {
     :literal(value) => value
     :zoom => :number(F64(zoom))
     :attribute(reader, name) => {
-      if feature?.attributes.get(name) is some(found) and reader.read(found) is some(value) {
-        return value
-      }
-
-      fail value_error(@offset, "unreadable")
+      :drawing(feature) = stage else fail NoValue {}
+      found = feature.attributes.get(name) else fail NoValue {}
+      reader.read(found) else fail NoValue {}
     }
-    :negate(operand) => :number(-operand.number(zoom, feature))
+    :negate(operand) => :number(-operand.number(zoom, stage))
     :arithmetic(first, operations) => {
-      var total = first.number(zoom, feature)
-      for operation in operations { total = operation.apply(total, zoom, feature) }
+      var total = first.number(zoom, stage)
+      for operation in operations { total = operation.apply(total, zoom, stage) }
       :number(total)
     }
     :compare(left, comparison, right) => {
-      (a, b) = (left.number(zoom, feature), right.number(zoom, feature))
+      (a, b) = (left.number(zoom, stage), right.number(zoom, stage))
       order = if a < b { -1 } else if a > b { 1 } else { 0 }
       :boolean(comparison.holds(order, 0))
     }
-    :call(function, arguments) => call(function, arguments, @offset, zoom, feature)
-    :curve(curve, stops) => follow_curve(curve, stops, @offset, zoom, feature)
+    :call(function, arguments) => call(function, arguments, @offset, zoom, stage)
+    :curve(curve, stops) => follow_curve(curve, stops, @offset, zoom, stage)
   }
 }
 
 // A curve is flat before its first stop and after its last.
-fn follow_curve(
-  curve: Curve,
-  stops: Stops,
-  offset: Size,
-  zoom: Zoom,
-  feature: read Feature?,
-) -> Value {
+fn follow_curve(curve: Curve, stops: Stops, offset: Size, zoom: Zoom, stage: Stage) -> Value {
   spec common = type_of(stops[0].value)
   proved require common is not none and every stop in stops { type_of(stop.value) == common }
   proved require curve is :step or common is some(:number | :color)
   claim if succeeds { result.type_of() == common }
 
   index = stops.find_last_where(stop => stop.zoom <= zoom)
-    else return stops[0].value.evaluate(zoom, feature)
+    else return stops[0].value.evaluate(zoom, stage)
   from = stops[index]
   if curve is :smooth(base) and from.zoom < zoom and stops.get(index + 1) is some(to) {
     share = share_of(growth(base, zoom - from.zoom), growth(base, to.zoom - from.zoom))
       else fail no_finite_value(offset, zoom)
-    return values.blend(from.value.evaluate(zoom, feature), to.value.evaluate(zoom, feature), share)
+    return values.blend(from.value.evaluate(zoom, stage), to.value.evaluate(zoom, stage), share)
   }
 
-  from.value.evaluate(zoom, feature)
+  from.value.evaluate(zoom, stage)
 }
 
 // Returns 1 + base + base² + …, with a term for each level. Unlike the closed form, this stays
@@ -281,7 +279,7 @@ fn call(
   arguments: [Expression],
   offset: Size,
   zoom: Zoom,
-  feature: read Feature?,
+  stage: Stage,
 ) -> Value {
   spec expected = type_of_call(function, arguments.map(each => type_of(each)))
   proved require expected is not none
@@ -290,69 +288,77 @@ fn call(
   match function {
     // Only the chosen branch is evaluated, so a condition can guard a division.
     :choose => {
-      branch = if arguments[0].evaluate(zoom, feature) is :boolean(true) { 1 } else { 2 }
-      arguments[branch].evaluate(zoom, feature)
+      branch = if arguments[0].evaluate(zoom, stage) is :boolean(true) { 1 } else { 2 }
+      arguments[branch].evaluate(zoom, stage)
     }
-    :min => :number(
-      arguments[0].number(zoom, feature).min_ignoring_nan(arguments[1].number(zoom, feature))
-    )
-    :max => :number(
-      arguments[0].number(zoom, feature).max_ignoring_nan(arguments[1].number(zoom, feature))
-    )
+    :min =>
+      :number(arguments[0].number(zoom, stage).min_ignoring_nan(arguments[1].number(zoom, stage)))
+    :max =>
+      :number(arguments[0].number(zoom, stage).max_ignoring_nan(arguments[1].number(zoom, stage)))
     :power => :number(
-      finite(
-        arguments[0].number(zoom, feature).pow(arguments[1].number(zoom, feature)),
-        offset,
-        zoom,
-      )
+      finite(arguments[0].number(zoom, stage).pow(arguments[1].number(zoom, stage)), offset, zoom)
     )
-    :round => :number(arguments[0].number(zoom, feature).round())
-    :mix => {
-      (from, to) = (arguments[0].evaluate(zoom, feature), arguments[1].evaluate(zoom, feature))
-      share = arguments[2].number(zoom, feature)
-      if not (0.0 <= values.rounded(share) <= 1.0) {
-        found = "{Value.number(share).show()} at zoom {zoom}"
-        fail value_error(
-          arguments[2].offset,
-          "`mix` needs a share from 0 to 1, but this is {found}",
-        )
-      }
-
-      // The clamp only takes off a rounding error.
-      values.blend(from, to, Share { part: share.clamp(0.0, 1.0) })
-    }
+    :round => :number(arguments[0].number(zoom, stage).round())
+    :mix => mix(arguments[0], arguments[1], arguments[2], zoom, stage)
     :join => {
       var joined = ""
-      for argument in arguments { joined.add(argument.evaluate(zoom, feature).into_text()) }
+      for argument in arguments { joined.add(argument.evaluate(zoom, stage).into_text()) }
       :text(joined)
     }
-    :first if feature is not none => {
+    :first => first_value(arguments, zoom, stage)
+  }
+}
+
+fn mix(from: Expression, to: Expression, share: Expression, zoom: Zoom, stage: Stage) -> Value {
+  proved require type_of(from) is some(:number | :color) and type_of(to) == type_of(from)
+  proved require type_of(share) == :number
+  claim if succeeds { result.type_of() == type_of(from) }
+
+  (a, b) = (from.evaluate(zoom, stage), to.evaluate(zoom, stage))
+  part = share.number(zoom, stage)
+  if not (0.0 <= values.rounded(part) <= 1.0) {
+    found = "{Value.number(part).show()} at zoom {zoom}"
+    fail value_error(share.offset, "`mix` needs a share from 0 to 1, but this is {found}")
+  }
+
+  // The clamp only takes off a rounding error.
+  values.blend(a, b, Share { part: part.clamp(0.0, 1.0) })
+}
+
+fn first_value(arguments: [Expression], zoom: Zoom, stage: Stage) -> Value {
+  proved require arguments.size > 0 and type_of(arguments[0]) is not none
+  proved require every argument in arguments { type_of(argument) == type_of(arguments[0]) }
+  claim if succeeds { result.type_of() == type_of(arguments[0]) }
+
+  match stage {
+    // A value error is a mistake to report here, so no argument is passed over or left out.
+    :loading => {
+      value = arguments[0].evaluate(zoom, stage)
+      for argument in arguments[1..] { _ = argument.evaluate(zoom, stage) }
+      value
+    }
+    // A value error only leaves an argument with no value, just as a missing attribute does.
+    :drawing(_) => {
       for argument in arguments[..arguments.size - 1] {
-        return argument.evaluate(zoom, feature) catch _ { continue }
+        return argument.evaluate(zoom, stage) catch _ { continue }
       }
 
-      arguments[arguments.size - 1].evaluate(zoom, feature)
-    }
-    // With no attribute to read, all the arguments are evaluated, so that it hides no mistake.
-    :first => {
-      value = arguments[0].evaluate(zoom, feature)
-      for argument in arguments[1..] { _ = argument.evaluate(zoom, feature) }
-      value
+      arguments[arguments.size - 1].evaluate(zoom, stage)
     }
   }
 }
 
-fn Expression.number(self, zoom: Zoom, feature: read Feature?) -> F64 {
+fn Expression.number(self, zoom: Zoom, stage: Stage) -> F64 {
   proved require type_of(self) == :number
 
-  :number(number) = @evaluate(zoom, feature) else panic("the types were checked")
+  :number(number) = @evaluate(zoom, stage) else panic("the types were checked")
   number
 }
 
-fn Operation.apply(self, left: F64, zoom: Zoom, feature: read Feature?) -> F64 {
+fn Operation.apply(self, left: F64, zoom: Zoom, stage: Stage) -> F64 {
   proved require type_of(@operand) == :number
 
-  right = @operand.number(zoom, feature)
+  right = @operand.number(zoom, stage)
   if @operator is :divide and right == 0.0 {
     fail value_error(@offset, "this divides by zero at zoom {zoom}")
   }

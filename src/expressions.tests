@@ -5,13 +5,17 @@ import ./layouts { lay_out }
 import ./terms { Known, Sort, Writer }
 import ./tokens
 
+fn loaded(expression: Expression, zoom: Zoom) -> Value {
+  expression.evaluate(zoom, :loading) catch NoValue(_) { panic("these tests read no attribute") }
+}
+
 // Returns the value as it's printed, or else the mistake.
 fn at(zoom: Zoom, text: Str) -> Text {
   var input = tokens.start(text)
   {
     (expression, _) = parse_expression(edit input)
     _ = expression.infer_type()
-    expression.evaluate(zoom, none).show()
+    loaded(expression, zoom).show()
   } catch e {
     show_mistake(e, text)
   }
@@ -213,7 +217,7 @@ fn outcome_of(text: Str, sort: Sort, zoom: Zoom) -> Outcome {
     (expression, _) = parse_expression(edit input)
     if input.skip_to_token() is not none { fail tokens.expected(edit input, "the end") }
     expression.check_type(Type.all[Int(sort)], "the test")
-    expression.evaluate(zoom, none)
+    loaded(expression, zoom)
   } catch e {
     return :mistake(e.kind.title, e.offset)
   }

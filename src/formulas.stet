@@ -21,7 +21,8 @@ pub fn Formula.new(
   Formula { expression, readings, uses_zoom }
 }
 
-// Returns none for whatever would be a value error in a declaration that reads no attribute.
+// Returns none if an attribute that's needed has no value, and for whatever would be a value error
+// in a declaration that reads no attribute.
 pub fn Formula.value(self, domain: Domain, feature: Feature, zoom: Zoom) -> Value? {
   claim if result is some(value) { domain.accepts(value) }
 
@@ -31,7 +32,10 @@ pub fn Formula.value(self, domain: Domain, feature: Feature, zoom: Zoom) -> Valu
 
 // The result may be outside the property's range.
 fn Formula.work_out(self, feature: Feature, zoom: Zoom) -> Value? {
-  @expression.evaluate(if @uses_zoom { zoom } else { 0 }, feature) catch _ { return none }
+  // Without `zoom` or a curve, any zoom gives the same result. Always using 0 lets the prover see
+  // that, so `zooms_with_value` and `first_blamed` are proved right to try just one.
+  zoom_to_use = if @uses_zoom { zoom } else { 0 }
+  @expression.evaluate(zoom_to_use, :drawing(feature)) catch _ { return none }
 }
 
 // If the feature gets no value, a missing attribute can't be all that's wrong: none is missing, or
@@ -52,6 +56,7 @@ pub fn Formula.blames_data(self, feature: Feature, zoom: Zoom) -> Bool {
     or @work_out(feature, zoom) is not none
 }
 
+// The attribute is there, but can't be read as asked.
 fn is_unreadable(reading: Reading, feature: Feature) -> Bool {
   found = feature.attributes.get(reading.name) else return false
   reading.reader.read(found) is none

@@ -1,7 +1,7 @@
 // Reads a whole stylesheet, and checks every declaration in it. It fails at the first mistake.
 import scan { Scanner }
 import ./expression_parser { parse_expression }
-import ./expressions { Expression, type_of }
+import ./expressions { Expression, NoValue, type_of }
 import ./formulas { Formula }
 import ./layers { Layers }
 import ./properties { Property }
@@ -101,7 +101,11 @@ fn parse_declaration(edit input: Scanner, rule: OpenRule) -> Declaration {
 
   expression.check_type(property.domain.value_type, property.word)
   definition: Definition = if notes.readings.is_empty() {
-    :fixed(tabulate(expression, property, rule.zooms))
+    values = tabulate(expression, property, rule.zooms) catch NoValue(_) {
+      panic("the notes have every attribute that a value reads")
+    }
+
+    :fixed(values)
   } else {
     :formula(Formula(expression, notes.readings, notes.uses_zoom))
   }
@@ -138,7 +142,7 @@ fn tabulate(expression: Expression, property: Property, zooms: [Zoom]) -> ValueB
 
   var values = List.filled<Text?>(max_zoom + 1, none)
   for zoom in zooms {
-    value = expression.evaluate(zoom, none)
+    value = expression.evaluate(zoom, :loading)
     if not property.domain.accepts(value) {
       rule = "{property.word} must be {property.domain.description}"
       place = if expression.form is :literal(_) { "" } else { " at zoom {zoom}" }
