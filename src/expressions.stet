@@ -267,11 +267,7 @@ fn growth(base: F64, levels: Int) -> F64 {
 // This is for a zoom between two stops, and returns none if the growth overflowed. Tests show that
 // the share is otherwise always from 0 to 1, but the prover can't follow `powi`.
 fn share_of(part: F64, whole: F64) -> Share? {
-  if whole.is_finite() and 0.0 <= part / whole <= 1.0 {
-    Share { part, whole, is_partial: true }
-  } else {
-    none
-  }
+  if whole.is_finite() and 0.0 <= part / whole <= 1.0 { Share { part, whole } } else { none }
 }
 
 fn call(
@@ -321,8 +317,8 @@ fn mix(from: Expression, to: Expression, share: Expression, zoom: Zoom, stage: S
     fail value_error(share.offset, "`mix` needs a share from 0 to 1, but this is {found}")
   }
 
-  // The clamp only takes off a rounding error.
-  values.blend(a, b, Share { part: part.clamp(0.0, 1.0) })
+  // At an end, or a rounding error past it, there's nothing to blend, as at a curve's stop.
+  if 0.0 < part < 1.0 { values.blend(a, b, Share { part }) } else if part <= 0.0 { a } else { b }
 }
 
 fn first_value(arguments: [Expression], zoom: Zoom, stage: Stage) -> Value {

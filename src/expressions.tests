@@ -97,6 +97,14 @@ test "`mix` blends numbers, and each channel of colors" {
   expect at(0, "mix(1, 2, red)") == "red) <- type error: `mix` needs a number, but this is a color"
 }
 
+test "`mix` gives an end itself for a share of 0 or 1, or one that's only a rounding error past" {
+  expect at(0, "mix(#12345600, #ff8801, {each("0", "-0.0004")})") == "#12345600"
+  expect at(0, "mix(#ff8801, #12345600, {each("1", "1.0004")})") == "#12345600"
+  expect at(0, "mix(#12345600, #ff8801, 0.0004)") == "#ff880100"
+  expect at(0, "mix(#ff8801, #12345600, 0.9996)") == "#ff880100"
+  expect at(0, "mix(0, 10000, 1.0004) - mix(0, 10000, -0.0004)") == "10000"
+}
+
 test "`join` runs texts and numbers together" {
   expect at(2, `join("z", zoom, " ", zoom / 3, "", -0, join("\""))`) == `"z2 0.6670\""`
   expect at(0, "join(1.50)") == `"1.5"`

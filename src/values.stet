@@ -21,10 +21,9 @@ pub fn Value.type_of(self) -> Type {
   }
 }
 
-// It's kept as a fraction, since one such as 3/10 has no exact float. `is_partial` says that it's
-// less than 1, even if by too little for `part` and `whole` to differ.
-pub data Share { part: F64, whole: F64 = 1.0, is_partial: Bool = false }
-  where 0.0 <= part / whole <= 1.0
+// How far a point is on the way between two ends. It's never at either end, though on a steep curve
+// `part` may round to `whole`. It's kept as a fraction, since one such as 3/10 has no exact float.
+pub data Share { part: F64, whole: F64 = 1.0 } where 0.0 <= part / whole <= 1.0
 
 // Returns the value that's `share` of the way between two numbers or two colors.
 pub fn blend(from: Value, to: Value, share: Share) -> Value {
@@ -33,25 +32,37 @@ pub fn blend(from: Value, to: Value, share: Share) -> Value {
 
   if from is :number(a) and to is :number(b) { return :number(between(a, b, share)) }
   (:color(a), :color(b)) = (from, to) else panic("only numbers and colors are blended")
-
-  weighted = share.weighted(a.alpha(), b.alpha())
-  red = blend_channel(a.red(), b.red(), weighted)
-  green = blend_channel(a.green(), b.green(), weighted)
-  blue = blend_channel(a.blue(), b.blue(), weighted)
-  :color(colors.rgb(red, green, blue).with_alpha(blend_channel(a.alpha(), b.alpha(), share)))
+  :color(blend_hues(a, b, share).with_alpha(blend_channel(a.alpha(), b.alpha(), share)))
 }
 
-// Returns the second color's share of the weight, where each weighs its share times its alpha.
-fn Share.weighted(self, from_alpha: u8, to_alpha: u8) -> Share {
-  claim never panics
+// Blends red, green and blue, where each color weighs its share times its alpha.
+fn blend_hues(a: Color, b: Color, share: Share) -> Color {
+  // Equal alphas cancel out, and two transparent colors go by their shares alone too.
+  if a.alpha() == b.alpha() { return blend_rgb(a, b, share) }
 
-  if from_alpha == to_alpha { return self }
-  if to_alpha == 0 and @is_partial { return Share { part: 0.0 } }
+  // A transparent color weighs nothing, so a fade keeps the other's hue, however near its end it
+  // is.
+  if a.alpha() == 0 { return b }
+  if b.alpha() == 0 { return a }
+
+  blend_rgb(a, b, share.weighted(a.alpha(), b.alpha()))
+}
+
+fn blend_rgb(a: Color, b: Color, share: Share) -> Color {
+  red = blend_channel(a.red(), b.red(), share)
+  green = blend_channel(a.green(), b.green(), share)
+  blue = blend_channel(a.blue(), b.blue(), share)
+  colors.rgb(red, green, blue)
+}
+
+// Returns the second color's share of the two weights.
+fn Share.weighted(self, from_alpha: u8, to_alpha: u8) -> Share {
+  proved require from_alpha > 0 and to_alpha > 0
+  claim never panics
 
   ratio = @part / @whole
   part = ratio * F64(to_alpha)
-  whole = part + (1.0 - ratio) * F64(from_alpha)
-  if whole == 0.0 { self } else { Share { part, whole } }
+  Share { part, whole: part + (1.0 - ratio) * F64(from_alpha) }
 }
 
 // Dividing last keeps a whole number or a half exact, for `round` and comparisons. Dividing first
@@ -67,9 +78,11 @@ fn between(a: F64, b: F64, share: Share) -> F64 {
 fn blend_channel(a: u8, b: u8, share: Share) -> u8 {
   claim never panics
 
-  prove 0.0 <= between(F64(a), F64(b), share) <= 255.0
-  prove -0.1 <= between(F64(a), F64(b), share).round_to(9) <= 255.1
-  level = between(F64(a), F64(b), share).round_to(9).round()
+  blended = between(F64(a), F64(b), share)
+  prove 0.0 <= blended <= 255.0
+  near = blended.round_to(9)
+  prove -0.1 <= near <= 255.1
+  level = near.round()
   prove 0.0 <= level <= 255.0
   u8(level.to_int(0, 255) else panic("a blend is between its ends"))
 }
