@@ -1,4 +1,5 @@
 // Finds the declarations that never win for a list of features.
+import hint
 import ./cascade { Winner, matches, wins }
 import ./features { Feature }
 import ./profiles { Groups, Profile, are_groups, describes }
@@ -79,6 +80,8 @@ pub fn judge(sheet: Stylesheet, features: [Feature], groups: Groups) -> List<Ver
   claim are_justified(result, sheet, features)
   claim never panics except [too_many_conditions, "deep recursion"]
   claim terminates
+
+  hint.no_inline()  // Its inner loop takes more instructions when it's inlined into its caller.
 
   var verdicts = List.filled(sheet.declarations.size, Verdict.unmatched)
   for profile, group in groups {
