@@ -57,7 +57,7 @@ test "resolve prints each feature's properties" with scenarios {
 const town_style: [u8] = embed "../examples/town.style"
 const town_features: [u8] = embed "../examples/town.json"
 
-test "the examples in README.md" with scenarios {
+test "the town in examples/ is drawn, and has one overridden width" with scenarios {
   resolved = `
     M1 (road)
       color: #ffa500
@@ -82,6 +82,32 @@ test "the examples in README.md" with scenarios {
     write_file("f", town_features)
     expect run_command("resolve s f --zoom 12") == CommandResult { stdout: resolved }
     expect run_command("check s f") == CommandResult { exit_code: 1, stdout: checked }
+  })
+}
+
+const readme: Str = embed "../README.md"
+const example_files = embed "../examples/"
+
+// Returns a command and its output as README.md shows them, up to the blank line that follows.
+fn as_shown(command: Str, output: Str) -> Text {
+  lines = "$ {command}\n{output}".lines()
+  lines.map(line => if line.is_empty() { "\n" } else { "    {line}\n" }).join("") + "\n"
+}
+
+test "README.md shows each example's files, and each command prints what it shows" with scenarios {
+  commands = readme.lines().filter_map(line => line.strip_prefix("    $ out/mapstyle "))
+  expect commands.size == 5
+
+  with_tool(() => {
+    for (name, contents) in example_files {
+      expect readme.contains(as_shown("cat examples/{name}", contents.utf8_lossy()))
+      write_file("examples/{name}", contents)
+    }
+
+    for command in commands {
+      result = run_command(command)
+      expect readme.contains(as_shown("out/mapstyle {command}", result.stdout + result.stderr))
+    }
   })
 }
 

@@ -1,0 +1,1 @@
+#road { width: 2 * red }
