@@ -55,7 +55,6 @@ pub fn places(text: Str, offsets: [Size]) -> List<Place> {
   var found = List<Place>(), place = Place { line: 1, column: 1 }, previous: Size = 0
   for index, offset in offsets {
     invariant previous == if index == 0 { 0 } else { offsets[index - 1] }
-    invariant place.line == line_at(text, previous) and place.column == column_at(text, previous)
 
     for at in previous..offset {
       invariant place.line == line_at(text, at) and place.column == column_at(text, at)
