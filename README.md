@@ -280,8 +280,8 @@ A warning about bad data doesn't change it.
 
 ## What's proved and what's tested
 ### Proved
-The compiler proves these for every stylesheet and every list of features. The proofs begin once the
-files are loaded, and take the value of each expression and the range of each property as given.
+The compiler proves these for every stylesheet and every list of features. The proofs take three
+things as given: what was read from the files, each expression's value, and each property's range.
 
 - **Matching.** A selector matches exactly when the table of conditions says so, and numbers are
   compared by their exact digits. Its rank counts each condition once, under its own kind.
