@@ -178,6 +178,9 @@ fn show_scene(scene: Scene, features: [Feature]) -> Text {
 
 // Returns the last line of `check`.
 pub fn summary(counts: Counts) -> Text {
+  claim never panics
+  claim terminates
+
   total = counts.declarations.with_noun("declaration", "declarations")
   (overridden, unmatched) = (counts.overridden.with_commas(), counts.unmatched.with_commas())
   more = counts.redundant.map(count => ", {count.with_commas()} redundant") else ""
