@@ -1,5 +1,4 @@
 // Finds the declarations that never win for a list of features.
-import hint
 import ./cascade { Winner, matches, wins }
 import ./features { Feature }
 import ./profiles { Groups, Profile, are_groups, describes }
@@ -81,8 +80,6 @@ pub fn judge(sheet: Stylesheet, features: [Feature], groups: Groups) -> List<Ver
   claim never panics except [too_many_conditions, "deep recursion"]
   claim terminates
 
-  hint.no_inline()  // Its inner loop takes more instructions when it's inlined into its caller.
-
   var verdicts = List.filled(sheet.declarations.size, Verdict.unmatched)
   for profile, group in groups {
     invariant are_justified(verdicts, sheet, features)
@@ -155,6 +152,7 @@ fn observe(edit verdicts: List<Verdict>, sheet: Stylesheet, features: [Feature],
   outcome = cascade.run(sheet, features[scene.feature], scene.zoom)
   for index, declaration in sheet.declarations {
     rank = outcome.ranks[declaration.rule] else continue
+    if verdicts[index] is :needed(_) { continue }  // One win settles it.
     if not declaration.has_value(features[scene.feature], scene.zoom) { continue }
     winner = outcome.winners[Int(declaration.property)] else panic("whatever matches has a winner")
     if winner.declaration == index {
