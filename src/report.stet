@@ -147,13 +147,12 @@ fn redundant_entry(file_name: Str, place: Place, property: Property, example: St
 fn loss_example(loss: Loss, features: [Feature], winner_place: Str) -> Text {
   proved require loss.scene.feature < features.size
 
-  reason = if loss.winner.rank == loss.rank {
-    "comes later with the same rank, {loss.rank}"
+  scene = show_scene(loss.scene, features)
+  if loss.winner.rank == loss.rank {
+    "for {scene}, the one at {winner_place} comes later with the same rank, {loss.rank}"
   } else {
-    "has rank {loss.winner.rank} against {loss.rank}"
+    "for {scene}, the one at {winner_place} has rank {loss.winner.rank} against {loss.rank}"
   }
-
-  "for {show_scene(loss.scene, features)}, the one at {winner_place} {reason}"
 }
 
 fn repeat_example(repeat: Repeat, features: [Feature], runner_up_place: Str) -> Text {
